@@ -1,0 +1,18 @@
+# Notes
+
+## Open questions
+- **Should a full queue refuse a new key that has an empty slot?** Such a key needs no room in the
+  queue, but SPEC.md says that an insertion is refused when the queue has no room, and gives no
+  exception. So it's refused, and `has_room()` can tell a caller beforehand, whatever the key.
+- **Is a new value for a key that's already there an insertion?** We took it that it isn't, so it's
+  never refused.
+
+## Rules that must always hold
+1. No call takes more steps than the table declares, and each call says how many it took.
+2. A key that was accepted is found, with its latest value, until I remove it, even while it's being
+   displaced or is parked.
+3. A key that I removed, or never inserted, isn't found.
+4. A new key is refused exactly when the queue is full, and a refusal changes nothing.
+5. After startup, no call allocates or frees memory, or panics.
+6. An endless chain of moves is parked, so it can't hold up the other entries, and no entry stays
+   parked once the slots have room for it.
