@@ -1,0 +1,49 @@
+// A ring buffer whose memory is all reserved when it's made. Positions count from its front.
+
+pub type Ring<T: Plain> { cells: List<T?>, front: Size, pub readonly size: Size }
+  where front < cells.size and size <= cells.size
+
+pub fn Ring.new(capacity: Size) -> Ring<T> {
+  require capacity > 0
+
+  Ring { cells: List.filled(capacity, none), front: 0, size: 0 }
+}
+
+pub fn Ring.capacity(self) -> Size { @cells.size }
+
+pub fn Ring.at(self, position: Size) -> T {
+  require position < @size
+
+  @cells[@cell_for(position)] else panic("a cell that's in use is empty")
+}
+
+pub fn Ring.set(edit self, position: Size, item: T) {
+  require position < @size
+
+  @cells[@cell_for(position)] = item
+}
+
+pub fn Ring.push(edit self, item: T) {
+  require @size < @capacity()
+
+  @cells[@cell_for(@size)] = item
+  @size += 1
+}
+
+pub fn Ring.drop_first(edit self) {
+  require @size > 0
+
+  @front = @cell_for(1)
+  @size -= 1
+}
+
+pub fn Ring.drop_last(edit self) {
+  require @size > 0
+
+  @size -= 1
+}
+
+fn Ring.cell_for(self, position: Size) -> Int {
+  cell = @front + position
+  if cell < @cells.size { cell } else { cell - @cells.size }
+}
