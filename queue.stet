@@ -2,9 +2,9 @@
 
 import ./hashing { Hashed }
 import ./ring { Ring }
-import ./slots { Entry }
+import ./slots { Entry, Half }
 
-pub type Queue<K: Hashed, V: Plain> { pub readonly entries: Ring<Entry<K, V>> }
+pub type Queue<K: Hashed, V: Plain> { pub readonly entries: Ring<Entry<K, V>>, half: Half = :lower }
 
 pub fn Queue.new(capacity: Size) -> Queue<K, V> {
   require capacity > 0
@@ -35,6 +35,17 @@ pub fn Queue.set_value(edit self, position: Size, value: V) {
   @entries.set(position, Entry { key: @entries.at(position).key, value })
 }
 
+// The half of the slots that the head goes to next.
+pub fn Queue.next_half(self) -> Half { @half }
+
+// The head has taken another entry's slot, so that entry carries the chain on in the other half.
+pub fn Queue.replace_head(edit self, displaced: Entry<K, V>) {
+  require @entries.size > 0
+
+  @entries.set(0, displaced)
+  @half = if @half is :lower { :upper } else { :lower }
+}
+
 // Fills the gap from one end, since closing it would take a step for each entry. No entry ever
 // moves further from the head.
 pub fn Queue.remove(edit self, position: Size) {
@@ -45,5 +56,6 @@ pub fn Queue.remove(edit self, position: Size) {
     @entries.drop_last()
   } else {
     @entries.drop_first()
+    @half = :lower
   }
 }

@@ -1,0 +1,87 @@
+// A key that names its own two slots, in a table of 128 slots to each half.
+data Pinned { lower: u8, upper: u8, id: u8 = 0 } where lower < 128 and upper < 128
+
+Pinned is Hashed {
+  fn hash(self, _seed: u64) -> u64 { (u64(@lower) << 57) | (u64(@upper) << 25) }
+}
+
+fn pinned(lower: Int, upper: Int, id: Int = 0) -> Pinned {
+  Pinned { lower: u8(lower), upper: u8(upper), id: u8(id) }
+}
+
+fn pinned_table(queue_capacity: Size, moves_per_call: Size) -> Table<Pinned, Int> {
+  Table.new(Limits { slots: 256, queue_capacity, moves_per_call })
+}
+
+// Fills the first few slots of both halves, so that each key's other slot holds the next key. The
+// last key's other slot is empty. Each key's value is its position in the result.
+fn lay_chain(edit table: Table<Pinned, Int>, pairs: Int) -> List<Pinned> {
+  var keys = List<Pinned>()
+  for slot in 0..=pairs { keys.push(pinned(slot, slot)) }
+  for slot in 0..pairs { keys.push(pinned(slot + 1, slot)) }
+  for value, key in keys { _ = table.insert(key, value) }
+  keys
+}
+
+test "the ceilings follow from the limits" {
+  limits = Limits { slots: 100, queue_capacity: 8, moves_per_call: 3 }
+  expect limits.max_lookup_steps() == 10 and limits.max_steps() == 14
+}
+
+test "each call reports the old value and its steps" {
+  var table = pinned_table(4, 1)
+  expect table.get(pinned(0, 0)) == Answer { value: none, steps: 2 }
+  expect table.insert(pinned(0, 0), 10) == Answer { value: none, steps: 3 }
+  expect table.insert(pinned(0, 1), 20) == Answer { value: none, steps: 3 }
+  expect table.insert(pinned(0, 0), 11) == Answer { value: 10, steps: 2 }
+  expect table.get(pinned(0, 0)) == Answer { value: 11, steps: 1 }
+  expect table.get(pinned(0, 1)) == Answer { value: 20, steps: 2 }
+  expect table.size == 2 and table.queued() == 0 and table.advance() == 0
+}
+
+test "every key is found after each move of a long chain" {
+  var table = pinned_table(4, 1)
+  var keys = lay_chain(edit table, 100)
+  expect table.insert(pinned(0, 0, id: 1), keys.size).steps == 4
+  keys.push(pinned(0, 0, id: 1))
+
+  // Each of the 201 earlier keys has to move once.
+  for _ in 0..201 {
+    expect table.queued() == 1
+    for value, key in keys { expect table.get(key).value == value }
+    expect table.advance() == 1
+  }
+
+  expect table.queued() == 0 and table.advance() == 0
+  for value, key in keys { expect table.get(key).value == value }
+}
+
+test "a key that's given a new value in the middle of its displacement keeps it" {
+  var table = pinned_table(1, 1)
+  _ = lay_chain(edit table, 2)
+  _ = table.insert(pinned(0, 0, id: 1), 50)
+  expect table.get(pinned(0, 0)) == Answer { value: 0, steps: table.limits.max_lookup_steps() }
+
+  // The queue is full, but this key isn't new.
+  expect table.insert(pinned(0, 0), 60) == Answer { value: 0, steps: table.limits.max_steps() }
+  while table.advance() > 0 {}
+  expect table.get(pinned(0, 0)) == Answer { value: 60, steps: 2 }
+}
+
+test "a full queue refuses a new key and changes nothing, until advancing makes room" {
+  var table = pinned_table(1, 2)
+  _ = lay_chain(edit table, 2)
+  _ = table.insert(pinned(0, 0, id: 1), 50)
+  before = (copy table.slots, copy table.queue, table.size)
+
+  // The second of these has two empty slots.
+  key = each(pinned(1, 1, id: 1), pinned(9, 9))
+  expect not table.has_room()
+  expect table.insert(key, 60) fails QueueFull { steps: 3 }
+  expect (table.slots, table.queue, table.size) == before
+
+  expect table.advance() == 2 and table.advance() == 2 and table.has_room()
+  expect table.insert(key, 60).value is none and table.get(key).value == 60
+}
+
+expect "{QueueFull { steps: 3 }}" == "the table's queue has no room"
