@@ -86,6 +86,19 @@ pub fn Table.insert(edit self, key: K, value: V) -> Answer<V> fails QueueFull {
   Answer { value: search.value, steps: search.steps + 1 + @advance() }
 }
 
+// Removes a key if it's there, and then advances.
+pub fn Table.remove(edit self, key: K) -> Answer<V> {
+  search = @search(key)
+  match search.place {
+    :in_slot(half) => @slots.clear(key, half)
+    :in_queue(position) => @queue.remove(position)
+    :absent => return Answer { value: none, steps: search.steps + @advance() }
+  }
+
+  @size -= 1
+  Answer { value: search.value, steps: search.steps + 1 + @advance() }
+}
+
 // Makes up to `moves_per_call` moves, and returns the steps that it took, which are 0 if there was
 // nothing to do. Every change ends with this, and a cycle that has time to spare can call it too.
 pub fn Table.advance(edit self) -> Int {

@@ -84,4 +84,21 @@ test "a full queue refuses a new key and changes nothing, until advancing makes 
   expect table.insert(key, 60).value is none and table.get(key).value == 60
 }
 
+test "any key can be removed at any point of a chain" {
+  var table = pinned_table(1, 1)
+  var keys = lay_chain(edit table, 3)
+  _ = table.insert(pinned(0, 0, id: 1), keys.size)
+  keys.push(pinned(0, 0, id: 1))
+  for _ in 0..each(0..8) { _ = table.advance() }
+
+  removed = each(0..8)
+  expect table.remove(keys[removed]).value == removed
+  expect table.remove(keys[removed]).value is none
+  while table.advance() > 0 {}
+  expect table.size == 7 and table.queued() == 0
+  for value, key in keys {
+    expect table.get(key).value == if value == removed { none } else { some(value) }
+  }
+}
+
 expect "{QueueFull { steps: 3 }}" == "the table's queue has no room"
