@@ -2,7 +2,8 @@
 //
 // Each key has two possible slots. If both are taken, its entry joins a small queue, and occupants
 // are moved to their other slots to make room. A call makes only a few of those moves, and leaves
-// the rest to later calls. Lookups search the queue too, so no entry is ever out of sight.
+// the rest to later calls. Lookups search the queue too, so no entry is ever out of sight. If a
+// chain of moves would never end, its entry is parked in the queue, and the others go past it.
 //
 // A step is a look at one slot or queued entry, the storing or removal of the caller's entry, or
 // one move. None of those has a loop.
@@ -61,8 +62,11 @@ pub fn Table.new(limits: Limits, seed: u64 = 0) -> Table<K, V> {
 // Whether a new key would be accepted now.
 pub fn Table.has_room(self) -> Bool { @queue.has_room() }
 
-// The number of entries that have no slot.
+// The number of entries that have no slot, including the parked ones.
 pub fn Table.queued(self) -> Size { @queue.entries.size }
+
+// The number of queued entries whose chains were found to be endless.
+pub fn Table.parked(self) -> Size { @queue.parked }
 
 // Finds a key's value, wherever its entry is. It makes no moves.
 pub fn Table.get(self, key: K) -> Answer<V> {
@@ -103,7 +107,7 @@ pub fn Table.remove(edit self, key: K) -> Answer<V> {
 // nothing to do. Every change ends with this, and a cycle that has time to spare can call it too.
 pub fn Table.advance(edit self) -> Int {
   var moves = 0
-  while moves < @limits.moves_per_call and @queued() > 0 {
+  while moves < @limits.moves_per_call and @queue.has_head() {
     @move_head()
     moves += 1
   }
@@ -147,10 +151,10 @@ fn Table.add(edit self, entry: Entry<K, V>) {
 
 // The displaced entry takes the head's place in the queue, so a move never needs more room.
 fn Table.move_head(edit self) {
-  require @queued() > 0
+  require @queue.has_head()
 
-  match @slots.put(@queue.entries.at(0), @queue.next_half()) {
+  match @slots.put(@queue.entries.at(@queue.parked), @queue.next_half()) {
     some(displaced) => @queue.replace_head(displaced)
-    none => @queue.remove(0)
+    none => @queue.remove(@queue.parked)
   }
 }

@@ -101,4 +101,60 @@ test "any key can be removed at any point of a chain" {
   }
 }
 
+// Inserts keys that all have the same two slots. Each key's value is its id.
+fn crowd(edit table: Table<Pinned, Int>, slot: Int, count: Int) {
+  for id in 0..count { _ = table.insert(pinned(slot, slot, id), id) }
+}
+
+test "a third key for two slots is parked, and costs no more moves" {
+  var table = pinned_table(4, 10)
+  crowd(edit table, 0, 2)
+  expect table.insert(pinned(0, 0, id: 2), 2).steps == 3 + 6
+  expect table.parked() == 1 and table.queued() == 1 and table.advance() == 0
+  for id in 0..3 { expect table.get(pinned(0, 0, id)).value == id }
+}
+
+test "entries that wait behind an endless chain get their slots" {
+  var table = pinned_table(4, 1)
+  keys = lay_chain(edit table, 5)
+  crowd(edit table, 50, 3)
+  _ = table.insert(pinned(0, 0, id: 1), 99)
+  expect table.queued() == 2 and table.parked() == 0
+  while table.advance() > 0 {}
+  expect table.queued() == 1 and table.parked() == 1
+  expect keys.all(key => table.get(key).steps <= 2)
+}
+
+test "a chain that goes round one loop and then finds a slot isn't parked" {
+  var table = pinned_table(4, 1)
+  pairs = each(1, 100)
+  _ = lay_chain(edit table, pairs)
+  _ = table.insert(pinned(0, pairs), 0)  // This closes the loop.
+  _ = table.insert(pinned(120, 121), 0)
+  _ = table.insert(pinned(120, 120), 0)
+  _ = table.insert(pinned(0, 120), 0)
+  expect table.queued() == 1
+  while table.advance() > 0 { expect table.parked() == 0 }
+  expect table.queued() == 0
+}
+
+test "a long endless chain is parked" {
+  var table = pinned_table(4, 1)
+  keys = lay_chain(edit table, 100)
+  _ = table.insert(pinned(0, 100), 0)  // This closes the loop.
+  _ = table.insert(pinned(30, 70), 0)
+  while table.advance() > 0 {}
+  expect table.parked() == 1
+  for value, key in keys { expect table.get(key).value == value }
+}
+
+test "keys that all hash alike fill the queue, and none is lost" {
+  var table = pinned_table(4, 2)
+  crowd(edit table, 0, 6)
+  while table.advance() > 0 {}
+  expect table.parked() == 4
+  expect table.insert(pinned(0, 0, id: 6), 6) fails QueueFull { steps: 6 }
+  for id in 0..6 { expect table.get(pinned(0, 0, id)).value == id }
+}
+
 expect "{QueueFull { steps: 3 }}" == "the table's queue has no room"

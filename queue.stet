@@ -1,18 +1,28 @@
-// The entries that have no slot, in the order that they'll be worked on. The first is the head.
+// The entries that have no slot. The parked ones come first, and then those that are waiting, in
+// the order that they'll be worked on. The first of those is the head, and only its chain is under
+// way.
 
+import ./chain { Chain }
 import ./hashing { Hashed }
 import ./ring { Ring }
 import ./slots { Entry, Half }
 
-pub type Queue<K: Hashed, V: Plain> { pub readonly entries: Ring<Entry<K, V>>, half: Half = :lower }
+pub type Queue<K: Hashed, V: Plain> {
+  pub readonly entries: Ring<Entry<K, V>>,
+  // The number of parked entries, and so the head's position.
+  pub readonly parked: Size,
+  chain: Chain<K>,
+} where parked <= entries.size
 
 pub fn Queue.new(capacity: Size) -> Queue<K, V> {
   require capacity > 0
 
-  Queue { entries: Ring.new(capacity) }
+  Queue { entries: Ring.new(capacity), parked: 0, chain: Chain.new() }
 }
 
 pub fn Queue.has_room(self) -> Bool { @entries.size < @entries.capacity() }
+
+pub fn Queue.has_head(self) -> Bool { @parked < @entries.size }
 
 // Looks at each entry in turn, up to the key's, and returns its position.
 pub fn Queue.find(self, key: K) -> Size? {
@@ -36,26 +46,33 @@ pub fn Queue.set_value(edit self, position: Size, value: V) {
 }
 
 // The half of the slots that the head goes to next.
-pub fn Queue.next_half(self) -> Half { @half }
+pub fn Queue.next_half(self) -> Half { @chain.next_half() }
 
-// The head has taken another entry's slot, so that entry carries the chain on in the other half.
+// The head has taken another entry's slot, so that entry carries the chain on, or is parked if the
+// chain is endless.
 pub fn Queue.replace_head(edit self, displaced: Entry<K, V>) {
-  require @entries.size > 0
+  require @has_head()
 
-  @entries.set(0, displaced)
-  @half = if @half is :lower { :upper } else { :lower }
+  @chain.record_move(@entries.at(@parked).key)
+  @entries.set(@parked, displaced)
+  if @chain.would_repeat(displaced.key) {
+    @parked += 1
+    @chain = Chain.new()
+  }
 }
 
-// Fills the gap from one end, since closing it would take a step for each entry. No entry ever
-// moves further from the head.
+// Fills the gap from one end, since closing it would take a step for each entry. No waiting entry
+// ever moves further from the head.
 pub fn Queue.remove(edit self, position: Size) {
   require position < @entries.size
 
-  if position > 0 {
+  if position > @parked {
     @entries.set(position, @entries.at(@entries.size - 1))
     @entries.drop_last()
-  } else {
-    @entries.drop_first()
-    @half = :lower
+    return
   }
+
+  if position == @parked { @chain = Chain.new() } else { @parked -= 1 }
+  @entries.set(position, @entries.at(0))
+  @entries.drop_first()
 }

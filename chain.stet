@@ -1,0 +1,30 @@
+// Follows one chain of moves, and notices if it would never end, in constant time and space.
+//
+// A chain that ends moves each key at most once into each half. Every move can be undone, so one
+// that doesn't end comes back to each state that it has been in. It's therefore enough to remember
+// one key that went into the lower half, the landmark, and watch for it to head there again.
+
+import ./hashing { Hashed }
+import ./slots { Half }
+
+// A removal between calls can cut the landmark off from the chain, so a new one is chosen whenever
+// the chain's length doubles, as in Brent's algorithm. Most loops are caught before this length.
+const first_renewal: u64 = 32
+
+pub type Chain<K: Hashed> { moves: u64, landmark: K? }
+
+pub fn Chain.new() -> Chain<K> { Chain { moves: 0, landmark: none } }
+
+pub fn Chain.next_half(self) -> Half {
+  if @moves % 2 == 0 { :lower } else { :upper }
+}
+
+pub fn Chain.record_move(edit self, placed: K) {
+  if @moves == 0 or (@moves >= first_renewal and @moves.is_power_of_two()) { @landmark = placed }
+
+  // If this wraps, the halves still alternate, and the watch starts afresh.
+  @moves = @moves +% 1
+}
+
+// Whether placing this key next would repeat an earlier move.
+pub fn Chain.would_repeat(self, next: K) -> Bool { @next_half() is :lower and @landmark == next }
