@@ -3,7 +3,8 @@
 // Each key has two possible slots. If both are taken, its entry joins a small queue, and occupants
 // are moved to their other slots to make room. A call makes only a few of those moves, and leaves
 // the rest to later calls. Lookups search the queue too, so no entry is ever out of sight. If a
-// chain of moves would never end, its entry is parked in the queue, and the others go past it.
+// chain of moves would never end, its entry is parked in the queue, until a removal may have made
+// room for it.
 //
 // A step is a look at one slot or queued entry, the storing or removal of the caller's entry, or
 // one move. None of those has a loop.
@@ -46,6 +47,8 @@ pub unique type Table<K: Hashed, V: Plain> {
   pub readonly size: Size,
   slots: Slots<K, V>,
   queue: Queue<K, V>,
+  // Whether a key has been removed since the parked entries were last given a try.
+  is_retry_due: Bool = false,
 }
 
 // Reserves all the memory that the table will ever use. This is the one call with no ceiling, so
@@ -65,7 +68,8 @@ pub fn Table.has_room(self) -> Bool { @queue.has_room() }
 // The number of entries that have no slot, including the parked ones.
 pub fn Table.queued(self) -> Size { @queue.entries.size }
 
-// The number of queued entries whose chains were found to be endless.
+// The number of queued entries whose chains were found to be endless. It leaves out any that are
+// being tried again after a removal.
 pub fn Table.parked(self) -> Size { @queue.parked }
 
 // Finds a key's value, wherever its entry is. It makes no moves.
@@ -99,6 +103,9 @@ pub fn Table.remove(edit self, key: K) -> Answer<V> {
     :absent => return Answer { value: none, steps: search.steps + @advance() }
   }
 
+  // Even a queued key's removal can make room, since the chain that displaced it may have left
+  // behind a key that could move out again.
+  @is_retry_due = true
   @size -= 1
   Answer { value: search.value, steps: search.steps + 1 + @advance() }
 }
@@ -107,7 +114,10 @@ pub fn Table.remove(edit self, key: K) -> Answer<V> {
 // nothing to do. Every change ends with this, and a cycle that has time to spare can call it too.
 pub fn Table.advance(edit self) -> Int {
   var moves = 0
-  while moves < @limits.moves_per_call and @queue.has_head() {
+  while moves < @limits.moves_per_call {
+    // A retry waits for the other entries, so that steady removals can't starve them.
+    if not @queue.has_head() and replace(edit @is_retry_due, false) { @queue.unpark() }
+    if not @queue.has_head() { break }
     @move_head()
     moves += 1
   }

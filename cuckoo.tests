@@ -157,4 +157,41 @@ test "keys that all hash alike fill the queue, and none is lost" {
   for id in 0..6 { expect table.get(pinned(0, 0, id)).value == id }
 }
 
+test "removing any key of an endless chain empties the queue" {
+  var table = pinned_table(1, 1)
+  crowd(edit table, 0, 3)
+  for _ in 0..each(0..8) { _ = table.advance() }
+  _ = table.remove(pinned(0, 0, id: each(0..3)))
+  while table.advance() > 0 {}
+  expect table.queued() == 0 and table.size == 2
+}
+
+test "removing a displaced key makes room for a parked one" {
+  var table = pinned_table(2, 1)
+  crowd(edit table, 0, 3)
+  while table.advance() > 0 {}
+  _ = table.insert(pinned(5, 6), 0)
+  _ = table.insert(pinned(5, 5), 0)
+
+  // This key takes a slot from the crowd, though it could have one elsewhere.
+  _ = table.insert(pinned(0, 5), 0)
+  expect table.parked() == 1 and table.queued() == 2
+  _ = table.remove(table.queue.entries.at(1).key)
+  while table.advance() > 0 {}
+  expect table.queued() == 0
+}
+
+test "steady removals don't let an endless chain starve the others" {
+  var table = pinned_table(4, 1)
+  crowd(edit table, 50, 3)
+  keys = lay_chain(edit table, 5) + [pinned(0, 0, id: 1)]
+  _ = table.insert(pinned(0, 0, id: 1), 99)
+  for _ in 0..10 {
+    _ = table.insert(pinned(99, 99), 0)
+    _ = table.remove(pinned(99, 99))
+  }
+
+  expect table.queued() == 1 and keys.all(key => table.get(key).steps <= 2)
+}
+
 expect "{QueueFull { steps: 3 }}" == "the table's queue has no room"

@@ -61,6 +61,13 @@ pub fn Queue.replace_head(edit self, displaced: Entry<K, V>) {
   }
 }
 
+// Gives every parked entry another try.
+pub fn Queue.unpark(edit self) {
+  require not @has_head()
+
+  @parked = 0
+}
+
 // Fills the gap from one end, since closing it would take a step for each entry. No waiting entry
 // ever moves further from the head.
 pub fn Queue.remove(edit self, position: Size) {

@@ -1,0 +1,62 @@
+// Checks that a table parks no more keys than any arrangement of the slots would have to.
+
+import cuckoo { Limits, Table }
+import random
+import cuckoo/hashing { Hashed }
+
+const half_size = 32
+
+// A key that names its own two slots.
+data Pair { lower: u8, upper: u8, id: u8 }
+
+Pair is Hashed {
+  fn hash(self, _seed: u64) -> u64 { (u64(@lower) << 59) | (u64(@upper) << 27) }
+}
+
+// Keys join their two slots into groups, and a group has room for as many keys as it has slots.
+fn keys_that_cannot_fit(keys: [Pair]) -> Int {
+  var group_of = List.filled_by(2 * half_size, slot => slot)
+  for key in keys {
+    (from, to) = (group_of[key.lower], group_of[half_size + Int(key.upper)])
+    group_of = group_of.map(group => if group == from { to } else { group })
+  }
+
+  var excess = 0
+  for group in Set.of(group_of) {
+    key_count = keys.count(key => group_of[key.lower] == group)
+    excess += max(key_count - group_of.count(other => other == group), 0)
+  }
+
+  excess
+}
+
+// Keys use only the first `width` slots of each half, so that there are both short and long loops.
+data Shape { width: Int, queue_capacity: Int, moves_per_call: Int }
+  where 1 <= width <= half_size and 1 <= queue_capacity <= 12 and 1 <= moves_per_call <= 4
+
+test "once advancing ends, only keys that can't fit are parked" (shape: Shape, seed: u64) {
+  Shape { width, queue_capacity, moves_per_call } = shape
+  var table = Table<Pair, u8>.new(Limits { slots: 2 * half_size, queue_capacity, moves_per_call })
+  var rng = random.new(seed), keys = List<Pair>()
+  for _ in 0..40 {
+    // These calls come while chains are under way.
+    for _ in 0..rng.below(20) {
+      if rng.below(3) == 0 and keys.size > 0 {
+        _ = table.remove(keys.swap_remove(rng.below(keys.size)))
+      } else if table.has_room() {
+        key = Pair {
+          lower: u8(rng.below(width)),
+          upper: u8(rng.below(width)),
+          id: u8(rng.below(4)),
+        }
+
+        _ = table.insert(key, 0)
+        keys.push_unique(key)
+      }
+    }
+
+    while table.advance() > 0 {}
+    expect table.queued() == keys_that_cannot_fit(keys)
+    expect table.parked() == table.queued()
+  }
+}
