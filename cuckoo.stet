@@ -128,7 +128,7 @@ pub fn Table.advance(edit self) -> Int {
 type Place = in_slot(Half) | in_queue(Size) | absent
 type Search<V: Plain> { place: Place, value: V?, steps: Int }
 
-fn Table.search(self, key: K) -> Search<V> {
+inline fn Table.search(self, key: K) -> Search<V> {
   if @slots.get(key, :lower) is some(value) {
     return Search { place: :in_slot(:lower), value, steps: 1 }
   }
@@ -148,9 +148,9 @@ fn Table.search(self, key: K) -> Search<V> {
 fn Table.add(edit self, entry: Entry<K, V>) {
   require @has_room()
 
-  if @slots.occupant(entry.key, :lower) is none {
+  if @slots.is_free(entry.key, :lower) {
     _ = @slots.put(entry, :lower)
-  } else if @slots.occupant(entry.key, :upper) is none {
+  } else if @slots.is_free(entry.key, :upper) {
     _ = @slots.put(entry, :upper)
   } else {
     @queue.push(entry)

@@ -2,15 +2,22 @@
 
 import ./hashing { Hashed }
 
+const empty_tag: u8 = 0xff
+
 pub type SlotCount = Size where it >= 2
 pub type Half = lower | upper
 pub data Entry<K: Hashed, V: Plain> { key: K, value: V }
 
-pub type Slots<K: Hashed, V: Plain> { pub readonly cells: List<Entry<K, V>?>, seed: u64 }
-  where cells.size >= 2
+pub type Slots<K: Hashed, V: Plain> {
+  pub readonly cells: List<Entry<K, V>?>,
+  // A few bits of each occupant's hash. These stay in the cache when the cells don't, and spare a
+  // search the unpredictable branch on whether a slot is empty.
+  tags: List<u8>,
+  seed: u64,
+} where cells.size >= 2 and tags.size == cells.size
 
 pub fn Slots.new(count: SlotCount, seed: u64) -> Slots<K, V> {
-  Slots { cells: List.filled(count, none), seed }
+  Slots { cells: List.filled(count, none), tags: List.filled(count, empty_tag), seed }
 }
 
 // The key's slot in one half. Multiplying scales the hash to any size without a division, and goes
@@ -33,21 +40,26 @@ fn scale(hash: u64, size: Size) -> Size {
   Size(hash.mul_high(u64(size)))
 }
 
-// Whatever is in the key's slot in one half, which may be another key's entry.
-pub fn Slots.occupant(self, key: K, half: Half) -> Entry<K, V>? { @cells[@slot_for(key, half)] }
+fn Slots.tag_for(self, key: K) -> u8 { u8(key.hash(@seed) % 128) }
+
+pub fn Slots.is_free(self, key: K, half: Half) -> Bool { @tags[@slot_for(key, half)] == empty_tag }
 
 pub fn Slots.get(self, key: K, half: Half) -> V? {
-  entry = try @occupant(key, half)
+  slot = @slot_for(key, half)
+  if @tags[slot] != @tag_for(key) { return none }
+  entry = try @cells[slot]
   if entry.key == key { entry.value } else { none }
 }
 
 // Puts an entry in its slot in one half, and returns the entry that was there.
 pub fn Slots.put(edit self, entry: Entry<K, V>, half: Half) -> Entry<K, V>? {
   slot = @slot_for(entry.key, half)
+  @tags[slot] = @tag_for(entry.key)
   replace(edit @cells[slot], entry)
 }
 
 pub fn Slots.clear(edit self, key: K, half: Half) {
   slot = @slot_for(key, half)
+  @tags[slot] = empty_tag
   @cells[slot] = none
 }

@@ -24,5 +24,5 @@ test "an entry displaces its slot's occupant, and leaves the other half alone" {
   expect slots.get(1, :lower) is none and slots.get(3, :lower) == 30
 
   slots.clear(3, :lower)
-  expect slots.occupant(3, :lower) is none and slots.get(2, :upper) == 20
+  expect slots.is_free(3, :lower) and slots.get(2, :upper) == 20
 }
