@@ -6,7 +6,8 @@ pub type Ring<T: Plain> { cells: List<T?>, front: Size, pub readonly size: Size 
 pub fn Ring.new(capacity: Size) -> Ring<T> {
   require capacity > 0
 
-  Ring { cells: List.filled(capacity, none), front: 0, size: 0 }
+  // Unlike `List.filled`, this writes to every page now.
+  Ring { cells: List.filled_by(capacity, _ => none), front: 0, size: 0 }
 }
 
 pub fn Ring.capacity(self) -> Size { @cells.size }

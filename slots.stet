@@ -17,7 +17,9 @@ pub type Slots<K: Hashed, V: Plain> {
 } where cells.size >= 2 and tags.size == cells.size
 
 pub fn Slots.new(count: SlotCount, seed: u64) -> Slots<K, V> {
-  Slots { cells: List.filled(count, none), tags: List.filled(count, empty_tag), seed }
+  // `List.filled` would leave pages of zeros for the system to supply in the middle of a later
+  // call.
+  Slots { cells: List.filled_by(count, _ => none), tags: List.filled(count, empty_tag), seed }
 }
 
 // The key's slot in one half. Multiplying scales the hash to any size without a division, and goes
