@@ -11,6 +11,8 @@
 
 pub module
 
+must not panic
+
 import ./hashing { Hashed }
 import ./queue { Queue }
 import ./slots { Entry, Half, Slots }
@@ -50,10 +52,15 @@ pub unique type Table<K: Hashed, V: Plain> {
   // Whether a key has been removed since the parked entries were last given a try.
   is_retry_due: Bool = false,
 }
+  claim @queue.entries.capacity() == @limits.queue_capacity
+  claim @size == @slots.filled() + @queue.entries.size
+  claim every method { @limits == old @limits }
 
 // Reserves all the memory that the table will ever use. This is the one call with no ceiling, so
 // make it at startup. The seed chooses the keys' slots, and the same seed repeats a run exactly.
 pub fn Table.new(limits: Limits, seed: u64 = 0) -> Table<K, V> {
+  claim result.limits == limits and result.size == 0
+
   Table {
     limits,
     size: 0,
@@ -74,6 +81,10 @@ pub fn Table.parked(self) -> Size { @queue.parked }
 
 // Finds a key's value, wherever its entry is. It makes no moves.
 pub fn Table.get(self, key: K) -> Answer<V> {
+  claim 1 <= result.steps <= @limits.max_lookup_steps()
+  claim never allocates
+  claim never frees
+
   search = @search(key)
   Answer { value: search.value, steps: search.steps }
 }
@@ -81,6 +92,11 @@ pub fn Table.get(self, key: K) -> Answer<V> {
 // Stores a value, in place of the key's old one if it has one, and then advances. A new key is
 // refused if the queue is full. A refusal makes no moves, so call `advance` before trying again.
 pub fn Table.insert(edit self, key: K, value: V) -> Answer<V> fails QueueFull {
+  claim if succeeds { 1 <= result.steps <= @limits.max_steps() }
+  claim if fails QueueFull { steps } { 1 <= steps <= @limits.max_lookup_steps() }
+  claim never allocates
+  claim never frees
+
   search = @search(key)
   match search.place {
     :in_slot(half) => _ = @slots.put(Entry { key, value }, half)
@@ -96,6 +112,10 @@ pub fn Table.insert(edit self, key: K, value: V) -> Answer<V> fails QueueFull {
 
 // Removes a key if it's there, and then advances.
 pub fn Table.remove(edit self, key: K) -> Answer<V> {
+  claim 1 <= result.steps <= @limits.max_steps()
+  claim never allocates
+  claim never frees
+
   search = @search(key)
   match search.place {
     :in_slot(half) => @slots.clear(key, half)
@@ -113,6 +133,10 @@ pub fn Table.remove(edit self, key: K) -> Answer<V> {
 // Makes up to `moves_per_call` moves, and returns the steps that it took, which are 0 if there was
 // nothing to do. Every change ends with this, and a cycle that has time to spare can call it too.
 pub fn Table.advance(edit self) -> Int {
+  claim 0 <= result <= @limits.moves_per_call
+  claim never allocates
+  claim never frees
+
   var moves = 0
   while moves < @limits.moves_per_call {
     // A retry waits for the other entries, so that steady removals can't starve them.

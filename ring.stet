@@ -2,9 +2,14 @@
 
 pub type Ring<T: Plain> { cells: List<T?>, front: Size, pub readonly size: Size }
   where front < cells.size and size <= cells.size
+  claim every cell, item in @cells {
+    if @front <= cell < @front + @size or cell + @cells.size < @front + @size { item is not none }
+  }
+  claim every method { @capacity() == (old self).capacity() }
 
 pub fn Ring.new(capacity: Size) -> Ring<T> {
   require capacity > 0
+  claim result.size == 0 and result.capacity() == capacity
 
   // Unlike `List.filled`, this writes to every page now.
   Ring { cells: List.filled_by(capacity, _ => none), front: 0, size: 0 }
@@ -20,12 +25,18 @@ pub fn Ring.at(self, position: Size) -> T {
 
 pub fn Ring.set(edit self, position: Size, item: T) {
   require position < @size
+  claim @size == old @size and identical(@at(position), item)
+  claim every other in 0..@size {
+    other == position or identical(@at(other), (old self).at(other))
+  }
 
   @cells[@cell_for(position)] = item
 }
 
 pub fn Ring.push(edit self, item: T) {
   require @size < @capacity()
+  claim @size == old @size + 1 and identical(@at(@size - 1), item)
+  claim every other in 0..old @size { identical(@at(other), (old self).at(other)) }
 
   @cells[@cell_for(@size)] = item
   @size += 1
@@ -33,6 +44,8 @@ pub fn Ring.push(edit self, item: T) {
 
 pub fn Ring.drop_first(edit self) {
   require @size > 0
+  claim @size == old @size - 1
+  claim every position in 0..@size { identical(@at(position), (old self).at(position + 1)) }
 
   @front = @cell_for(1)
   @size -= 1
@@ -40,6 +53,8 @@ pub fn Ring.drop_first(edit self) {
 
 pub fn Ring.drop_last(edit self) {
   require @size > 0
+  claim @size == old @size - 1
+  claim every position in 0..@size { identical(@at(position), (old self).at(position)) }
 
   @size -= 1
 }

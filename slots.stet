@@ -15,6 +15,9 @@ pub type Slots<K: Hashed, V: Plain> {
   tags: List<u8>,
   seed: u64,
 } where cells.size >= 2 and tags.size == cells.size
+  claim every slot, cell in @cells {
+    @tags[slot] == if cell is some(entry) { tag_for(entry.key, @seed) } else { empty_tag }
+  }
 
 pub fn Slots.new(count: SlotCount, seed: u64) -> Slots<K, V> {
   // `List.filled` would leave pages of zeros for the system to supply in the middle of a later
@@ -42,13 +45,13 @@ fn scale(hash: u64, size: Size) -> Size {
   Size(hash.mul_high(u64(size)))
 }
 
-fn Slots.tag_for(self, key: K) -> u8 { u8(key.hash(@seed) % 128) }
+fn tag_for(key: any Hashed, seed: u64) -> u8 { u8(key.hash(seed) % 128) }
 
 pub fn Slots.is_free(self, key: K, half: Half) -> Bool { @tags[@slot_for(key, half)] == empty_tag }
 
 pub fn Slots.get(self, key: K, half: Half) -> V? {
   slot = @slot_for(key, half)
-  if @tags[slot] != @tag_for(key) { return none }
+  if @tags[slot] != tag_for(key, @seed) { return none }
   entry = try @cells[slot]
   if entry.key == key { entry.value } else { none }
 }
@@ -56,7 +59,7 @@ pub fn Slots.get(self, key: K, half: Half) -> V? {
 // Puts an entry in its slot in one half, and returns the entry that was there.
 pub fn Slots.put(edit self, entry: Entry<K, V>, half: Half) -> Entry<K, V>? {
   slot = @slot_for(entry.key, half)
-  @tags[slot] = @tag_for(entry.key)
+  @tags[slot] = tag_for(entry.key, @seed)
   replace(edit @cells[slot], entry)
 }
 
@@ -65,3 +68,5 @@ pub fn Slots.clear(edit self, key: K, half: Half) {
   @tags[slot] = empty_tag
   @cells[slot] = none
 }
+
+pub spec fn Slots.filled(self) -> Int { @cells.count(cell => cell is not none) }
