@@ -56,10 +56,19 @@ pub unique type Table<K: Hashed, V: Plain> {
   claim @size == @slots.filled() + @queue.entries.size
   claim every method { @limits == old @limits }
 
+  // No key is in two places.
+  claim every key: K {
+    Int(@slots.get(key, :lower) is not none)
+        + Int(@slots.get(key, :upper) is not none)
+        + Int(@queue.get(key) is not none)
+      <= 1
+  }
+
 // Reserves all the memory that the table will ever use. This is the one call with no ceiling, so
 // make it at startup. The seed chooses the keys' slots, and the same seed repeats a run exactly.
 pub fn Table.new(limits: Limits, seed: u64 = 0) -> Table<K, V> {
-  claim result.limits == limits and result.size == 0
+  claim result.limits == limits and result.size == 0 and result.queued() == 0
+  claim every key: K { result.value_of(key) is none }
 
   Table {
     limits,
@@ -70,7 +79,11 @@ pub fn Table.new(limits: Limits, seed: u64 = 0) -> Table<K, V> {
 }
 
 // Whether a new key would be accepted now.
-pub fn Table.has_room(self) -> Bool { @queue.has_room() }
+pub fn Table.has_room(self) -> Bool {
+  claim result == (@queued() < @limits.queue_capacity)
+
+  @queue.has_room()
+}
 
 // The number of entries that have no slot, including the parked ones.
 pub fn Table.queued(self) -> Size { @queue.entries.size }
@@ -79,8 +92,14 @@ pub fn Table.queued(self) -> Size { @queue.entries.size }
 // being tried again after a removal.
 pub fn Table.parked(self) -> Size { @queue.parked }
 
+// The value that `get` finds, for use in claims.
+pub spec fn Table.value_of(self, key: K) -> V? {
+  @slots.get(key, :lower) else @slots.get(key, :upper) else @queue.get(key)
+}
+
 // Finds a key's value, wherever its entry is. It makes no moves.
 pub fn Table.get(self, key: K) -> Answer<V> {
+  claim identical(result.value, @value_of(key))
   claim 1 <= result.steps <= @limits.max_lookup_steps()
   claim never allocates
   claim never frees
@@ -92,6 +111,19 @@ pub fn Table.get(self, key: K) -> Answer<V> {
 // Stores a value, in place of the key's old one if it has one, and then advances. A new key is
 // refused if the queue is full. A refusal makes no moves, so call `advance` before trying again.
 pub fn Table.insert(edit self, key: K, value: V) -> Answer<V> fails QueueFull {
+  spec previous = (old self).value_of(key)
+
+  claim fails == (previous is none and not (old self).has_room())
+  claim if fails { identical(self, old self) }
+  claim if succeeds {
+    identical(@value_of(key), some(value)) and identical(result.value, previous)
+  }
+
+  claim if succeeds { @size == old @size + Int(previous is none) }
+  claim every other: K {
+    other == key or identical(@value_of(other), (old self).value_of(other))
+  }
+
   claim if succeeds { 1 <= result.steps <= @limits.max_steps() }
   claim if fails QueueFull { steps } { 1 <= steps <= @limits.max_lookup_steps() }
   claim never allocates
@@ -112,6 +144,12 @@ pub fn Table.insert(edit self, key: K, value: V) -> Answer<V> fails QueueFull {
 
 // Removes a key if it's there, and then advances.
 pub fn Table.remove(edit self, key: K) -> Answer<V> {
+  claim @value_of(key) is none and identical(result.value, (old self).value_of(key))
+  claim @size == old @size - Int(result.value is not none)
+  claim every other: K {
+    other == key or identical(@value_of(other), (old self).value_of(other))
+  }
+
   claim 1 <= result.steps <= @limits.max_steps()
   claim never allocates
   claim never frees
@@ -133,12 +171,17 @@ pub fn Table.remove(edit self, key: K) -> Answer<V> {
 // Makes up to `moves_per_call` moves, and returns the steps that it took, which are 0 if there was
 // nothing to do. Every change ends with this, and a cycle that has time to spare can call it too.
 pub fn Table.advance(edit self) -> Int {
+  claim every key: K { identical(@value_of(key), (old self).value_of(key)) }
+  claim @size == old @size and @queued() <= (old self).queued()
   claim 0 <= result <= @limits.moves_per_call
   claim never allocates
   claim never frees
 
   var moves = 0
   while moves < @limits.moves_per_call {
+    invariant every key: K { identical(@value_of(key), (old self).value_of(key)) }
+    invariant @size == old @size and @queued() <= (old self).queued()
+
     // A retry waits for the other entries, so that steady removals can't starve them.
     if not @queue.has_head() and replace(edit @is_retry_due, false) { @queue.unpark() }
     if not @queue.has_head() { break }
@@ -171,6 +214,11 @@ inline fn Table.search(self, key: K) -> Search<V> {
 
 fn Table.add(edit self, entry: Entry<K, V>) {
   require @has_room()
+  proved require @value_of(entry.key) is none
+  claim identical(@value_of(entry.key), some(entry.value)) and @size == old @size + 1
+  claim every other: K {
+    other == entry.key or identical(@value_of(other), (old self).value_of(other))
+  }
 
   if @slots.is_free(entry.key, :lower) {
     _ = @slots.put(entry, :lower)
@@ -186,6 +234,8 @@ fn Table.add(edit self, entry: Entry<K, V>) {
 // The displaced entry takes the head's place in the queue, so a move never needs more room.
 fn Table.move_head(edit self) {
   require @queue.has_head()
+  claim every key: K { identical(@value_of(key), (old self).value_of(key)) }
+  claim @queued() <= (old self).queued()
 
   match @slots.put(@queue.entries.at(@queue.parked), @queue.next_half()) {
     some(displaced) => @queue.replace_head(displaced)

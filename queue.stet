@@ -13,6 +13,12 @@ pub type Queue<K: Hashed, V: Plain> {
   pub readonly parked: Size,
   chain: Chain<K>,
 } where parked <= entries.size
+  // No key is queued twice.
+  claim every i in 0..@entries.size {
+    every j in 0..@entries.size { i == j or @entries.at(i).key != @entries.at(j).key }
+  }
+
+  claim every method { @entries.capacity() == (old @entries).capacity() }
 
 pub fn Queue.new(capacity: Size) -> Queue<K, V> {
   require capacity > 0
@@ -26,6 +32,12 @@ pub fn Queue.has_head(self) -> Bool { @parked < @entries.size }
 
 // Looks at each entry in turn, up to the key's, and returns its position.
 pub fn Queue.find(self, key: K) -> Size? {
+  claim if result is some(position) {
+    position < @entries.size and @entries.at(position).key == key
+  } else {
+    every position in 0..@entries.size { @entries.at(position).key != key }
+  }
+
   for position in 0..@entries.size {
     if @entries.at(position).key == key { return position }
   }
@@ -33,14 +45,28 @@ pub fn Queue.find(self, key: K) -> Size? {
   none
 }
 
+pub spec fn Queue.get(self, key: K) -> V? { @entries.at(try @find(key)).value }
+
 pub fn Queue.push(edit self, entry: Entry<K, V>) {
   require @has_room()
+  proved require @get(entry.key) is none
+  claim @entries.size == old @entries.size + 1
+  claim identical(@get(entry.key), some(entry.value))
+  claim every other: K {
+    other == entry.key or identical(@get(other), (old self).get(other))
+  }
 
   @entries.push(entry)
 }
 
 pub fn Queue.set_value(edit self, position: Size, value: V) {
   require position < @entries.size
+  spec key = (old @entries).at(position).key
+  claim @entries.size == old @entries.size
+  claim identical(@get(key), some(value))
+  claim every other: K {
+    other == key or identical(@get(other), (old self).get(other))
+  }
 
   @entries.set(position, Entry { key: @entries.at(position).key, value })
 }
@@ -52,6 +78,13 @@ pub fn Queue.next_half(self) -> Half { @chain.next_half() }
 // chain is endless.
 pub fn Queue.replace_head(edit self, displaced: Entry<K, V>) {
   require @has_head()
+  proved require @get(displaced.key) is none
+  spec placed = (old @entries).at(old @parked).key
+  claim @entries.size == old @entries.size
+  claim @get(placed) is none and identical(@get(displaced.key), some(displaced.value))
+  claim every other: K {
+    other == placed or other == displaced.key or identical(@get(other), (old self).get(other))
+  }
 
   @chain.record_move(@entries.at(@parked).key)
   @entries.set(@parked, displaced)
@@ -64,6 +97,8 @@ pub fn Queue.replace_head(edit self, displaced: Entry<K, V>) {
 // Gives every parked entry another try.
 pub fn Queue.unpark(edit self) {
   require not @has_head()
+  claim identical(@entries, old @entries)
+  claim every key: K { identical(@get(key), (old self).get(key)) }
 
   @parked = 0
 }
@@ -72,6 +107,11 @@ pub fn Queue.unpark(edit self) {
 // ever moves further from the head.
 pub fn Queue.remove(edit self, position: Size) {
   require position < @entries.size
+  spec key = (old @entries).at(position).key
+  claim @entries.size == old @entries.size - 1 and @get(key) is none
+  claim every other: K {
+    other == key or identical(@get(other), (old self).get(other))
+  }
 
   if position > @parked {
     @entries.set(position, @entries.at(@entries.size - 1))

@@ -9,7 +9,7 @@ pub type Half = lower | upper
 pub data Entry<K: Hashed, V: Plain> { key: K, value: V }
 
 pub type Slots<K: Hashed, V: Plain> {
-  pub readonly cells: List<Entry<K, V>?>,
+  cells: List<Entry<K, V>?>,
   // A few bits of each occupant's hash. These stay in the cache when the cells don't, and spare a
   // search the unpredictable branch on whether a slot is empty.
   tags: List<u8>,
@@ -19,7 +19,19 @@ pub type Slots<K: Hashed, V: Plain> {
     @tags[slot] == if cell is some(entry) { tag_for(entry.key, @seed) } else { empty_tag }
   }
 
+  // Each entry is in its own slot of the half that it's in.
+  claim every slot, cell in @cells {
+    if cell is some(entry) {
+      slot == slot_for(entry.key, half_of(slot, @cells.size), @cells.size, @seed)
+    }
+  }
+
 pub fn Slots.new(count: SlotCount, seed: u64) -> Slots<K, V> {
+  claim result.filled() == 0
+  claim every key: K {
+    result.get(key, :lower) is none and result.get(key, :upper) is none
+  }
+
   // `List.filled` would leave pages of zeros for the system to supply in the middle of a later
   // call.
   Slots { cells: List.filled_by(count, _ => none), tags: List.filled(count, empty_tag), seed }
@@ -27,16 +39,22 @@ pub fn Slots.new(count: SlotCount, seed: u64) -> Slots<K, V> {
 
 // The key's slot in one half. Multiplying scales the hash to any size without a division, and goes
 // by its top bits, so rotating it gives the upper half bits of its own.
-pub fn Slots.slot_for(self, key: K, half: Half) -> Size {
-  claim result < @cells.size
+fn slot_for(key: any Hashed, half: Half, count: SlotCount, seed: u64) -> Size {
+  claim result < count and half_of(result, count) == half
 
-  hash = key.hash(@seed)
-  middle = @cells.size / 2
+  hash = key.hash(seed)
+  middle = count / 2
   match half {
     :lower => scale(hash, middle)
-    :upper => middle + scale(hash.rotate_left(32), @cells.size - middle)
+    :upper => middle + scale(hash.rotate_left(32), count - middle)
   }
 }
+
+spec fn half_of(slot: Int, count: Int) -> Half {
+  if slot < count / 2 { :lower } else { :upper }
+}
+
+fn Slots.slot_for(self, key: K, half: Half) -> Size { slot_for(key, half, @cells.size, @seed) }
 
 fn scale(hash: u64, size: Size) -> Size {
   require size > 0
@@ -58,12 +76,36 @@ pub fn Slots.get(self, key: K, half: Half) -> V? {
 
 // Puts an entry in its slot in one half, and returns the entry that was there.
 pub fn Slots.put(edit self, entry: Entry<K, V>, half: Half) -> Entry<K, V>? {
+  claim identical(@get(entry.key, half), some(entry.value))
+  claim (result is none) == (old self).is_free(entry.key, half)
+  claim @filled() == (old self).filled() + Int(result is none)
+  claim if (old self).get(entry.key, half) is not none { result?.key == entry.key }
+  claim if result is some(displaced) {
+    identical((old self).get(displaced.key, half), some(displaced.value))
+      and (displaced.key == entry.key or @get(displaced.key, half) is none)
+  }
+
+  claim every other: K {
+    every side: Half {
+      (side == half and (other == entry.key or result?.key == other))
+        or identical(@get(other, side), (old self).get(other, side))
+    }
+  }
+
   slot = @slot_for(entry.key, half)
   @tags[slot] = tag_for(entry.key, @seed)
   replace(edit @cells[slot], entry)
 }
 
 pub fn Slots.clear(edit self, key: K, half: Half) {
+  proved require @get(key, half) is not none
+  claim @get(key, half) is none and @filled() == (old self).filled() - 1
+  claim every other: K {
+    every side: Half {
+      (side == half and other == key) or identical(@get(other, side), (old self).get(other, side))
+    }
+  }
+
   slot = @slot_for(key, half)
   @tags[slot] = empty_tag
   @cells[slot] = none
