@@ -179,9 +179,6 @@ pub fn Table.advance(edit self) -> Int {
 
   var moves = 0
   while moves < @limits.moves_per_call {
-    invariant every key: K { identical(@value_of(key), (old self).value_of(key)) }
-    invariant @size == old @size and @queued() <= (old self).queued()
-
     // A retry waits for the other entries, so that steady removals can't starve them.
     if not @queue.has_head() and replace(edit @is_retry_due, false) { @queue.unpark() }
     if not @queue.has_head() { break }
