@@ -101,6 +101,7 @@ pub spec fn Table.value_of(self, key: K) -> V? {
 pub fn Table.get(self, key: K) -> Answer<V> {
   claim identical(result.value, @value_of(key))
   claim 1 <= result.steps <= @limits.max_lookup_steps()
+  claim terminates
   claim never allocates
   claim never frees
 
@@ -126,6 +127,7 @@ pub fn Table.insert(edit self, key: K, value: V) -> Answer<V> fails QueueFull {
 
   claim if succeeds { 1 <= result.steps <= @limits.max_steps() }
   claim if fails QueueFull { steps } { 1 <= steps <= @limits.max_lookup_steps() }
+  claim terminates
   claim never allocates
   claim never frees
 
@@ -151,6 +153,7 @@ pub fn Table.remove(edit self, key: K) -> Answer<V> {
   }
 
   claim 1 <= result.steps <= @limits.max_steps()
+  claim terminates
   claim never allocates
   claim never frees
 
@@ -173,7 +176,9 @@ pub fn Table.remove(edit self, key: K) -> Answer<V> {
 pub fn Table.advance(edit self) -> Int {
   claim every key: K { identical(@value_of(key), (old self).value_of(key)) }
   claim @size == old @size and @queued() <= (old self).queued()
+  claim if result < @limits.moves_per_call { @parked() == @queued() and not @is_retry_due }
   claim 0 <= result <= @limits.moves_per_call
+  claim terminates
   claim never allocates
   claim never frees
 

@@ -39,10 +39,17 @@ pub fn Queue.find(self, key: K) -> Size? {
   }
 
   for position in 0..@entries.size {
-    if @entries.at(position).key == key { return position }
+    if @has_key_at(position, key) { return position }
   }
 
   none
+}
+
+// This is one step of a search.
+pub fn Queue.has_key_at(self, position: Size, key: K) -> Bool {
+  require position < @entries.size
+
+  @entries.at(position).key == key
 }
 
 pub spec fn Queue.get(self, key: K) -> V? { @entries.at(try @find(key)).value }
