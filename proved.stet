@@ -4,7 +4,7 @@
 // report against the looks and writes that it really makes. They're for one type of key, since the
 // prover can't tell what an unknown hash would call.
 
-import ./cuckoo { Table }
+import ./cuckoo { Answer, Table }
 import ./queue { Queue }
 import ./slots { Slots }
 
@@ -24,10 +24,10 @@ pub fn insert_steps(edit table: Table<u64, u64>, key: u64, value: u64) -> Int {
   answer.steps
 }
 
-pub fn remove_steps(edit table: Table<u64, u64>, key: u64) -> Int {
-  claim result == looks() + (old table.size - table.size) + Slots.put.calls.size
+pub fn remove_steps(edit table: Table<u64, u64>, key: u64) -> Answer<u64> {
+  claim result.steps == looks() + Int(result.value is not none) + Slots.put.calls.size
 
-  table.remove(key).steps
+  table.remove(key)
 }
 
 pub fn advance_steps(edit table: Table<u64, u64>) -> Int {
