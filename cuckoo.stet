@@ -46,15 +46,18 @@ QueueFull is Shown {
 pub unique type Table<K: Hashed, V: Plain> {
   pub readonly limits: Limits,
   // The number of keys, including those in the queue.
-  pub readonly size: Size,
+  pub readonly size: Int,
   slots: Slots<K, V>,
   queue: Queue<K, V>,
   // Whether a key has been removed since the parked entries were last given a try.
   is_retry_due: Bool = false,
 }
   claim @queue.entries.capacity() == @limits.queue_capacity
-  claim @size == @slots.filled() + @queue.entries.size
   claim every method { @limits == old @limits }
+
+  // So the size never wraps. It's kept with wrapping operators only because an importer's
+  // `must not panic` would reject a guard that takes this claim to prove.
+  claim @size == @slots.filled() + @queue.entries.size
 
   // No key is in two places.
   claim every key: K {
@@ -111,6 +114,7 @@ pub fn Table.get(self, key: K) -> Answer<V> {
 
 // Stores a value, in place of the key's old one if it has one, and then advances. A new key is
 // refused if the queue is full. A refusal makes no moves, so call `advance` before trying again.
+// If that returns 0, the queue is full of parked entries, and only a removal can make room.
 pub fn Table.insert(edit self, key: K, value: V) -> Answer<V> fails QueueFull {
   spec previous = (old self).value_of(key)
 
@@ -167,7 +171,7 @@ pub fn Table.remove(edit self, key: K) -> Answer<V> {
   // Even a queued key's removal can make room, since the chain that displaced it may have left
   // behind a key that could move out again.
   @is_retry_due = true
-  @size -= 1
+  @size = @size -% 1
   Answer { value: search.value, steps: search.steps + 1 + @advance() }
 }
 
@@ -230,7 +234,7 @@ fn Table.add(edit self, entry: Entry<K, V>) {
     @queue.push(entry)
   }
 
-  @size += 1
+  @size = @size +% 1
 }
 
 // The displaced entry takes the head's place in the queue, so a move never needs more room.
