@@ -14,5 +14,13 @@
 3. A key that I removed, or never inserted, isn't found.
 4. A new key is refused exactly when the queue is full, and a refusal changes nothing.
 5. After startup, no call allocates or frees memory, or panics.
-6. An endless chain of moves is parked, so it can't hold up the other entries, and no entry stays
-   parked once the slots have room for it.
+6. An endless chain of moves is parked, so it can't block the other entries for good. If a removal
+   makes room for a parked entry, later moves give it a slot.
+
+## Other rules
+- Parked entries count toward the queue's capacity.
+- Waiting entries are worked on in the order that they came, one chain at a time. If one behind the
+  head is removed, the newest takes its place.
+- After any key is removed, every parked entry gets another try, once no other entry is waiting. An
+  entry that arrives during those tries waits for them.
+- Removing a key that isn't there still makes moves.
