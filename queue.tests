@@ -1,4 +1,6 @@
 fn queue_of(keys: [Int]) -> Queue<Int, Int> {
+  require Set.of(keys).size == keys.size
+
   var queue = Queue<Int, Int>.new(5)
   for key in keys { queue.push(Entry { key, value: key * 10 }) }
   queue
