@@ -165,14 +165,18 @@ pub fn Table.remove(edit self, key: K) -> Answer<V> {
   match search.place {
     :in_slot(half) => @slots.clear(key, half)
     :in_queue(position) => @queue.remove(position)
-    :absent => return Answer { value: none, steps: search.steps + @advance() }
+    :absent => {}
   }
 
   // Even a queued key's removal can make room, since the chain that displaced it may have left
   // behind a key that could move out again.
-  @is_retry_due = true
-  @size = @size -% 1
-  Answer { value: search.value, steps: search.steps + 1 + @advance() }
+  was_found = search.place is not :absent
+  if was_found {
+    @is_retry_due = true
+    @size = @size -% 1
+  }
+
+  Answer { value: search.value, steps: search.steps + Int(was_found) + @advance() }
 }
 
 // Makes up to `moves_per_call` moves, and returns the steps that it took, which are 0 if there was

@@ -32,6 +32,7 @@ pub fn Queue.has_head(self) -> Bool { @parked < @entries.size }
 
 // Looks at each entry in turn, up to the key's, and returns its position.
 pub fn Queue.find(self, key: K) -> Size? {
+  claim Queue.has_key_at.calls.size == if result is some(at) { at + 1 } else { @entries.size }
   claim if result is some(position) {
     position < @entries.size and @entries.at(position).key == key
   } else {
