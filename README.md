@@ -56,7 +56,7 @@ These hold for all limits and seeds, however poor the hash is.
 - No call reports more steps than its ceiling, and every call ends. For u64 keys and values, the report is also proved to match the key searches and the writes that the call makes.
 - An accepted key is found, with its latest value, until it's removed, whatever moves are made meanwhile. No other key is found, and `size` counts the keys.
 - An insertion is refused exactly when its key is new and the queue is full, and it then changes nothing.
-- No call panics, unless your own hash does.
+- No call panics, unless your own hash does. `new` can still run out of memory.
 
 The compiler also checks that `get`, `insert`, `remove` and `advance` never allocate or free memory, though that doesn't cover a hash of your own. Limits are checked where they're made, at run time if need be: at least 2 slots, 1 place in the queue and 1 move.
 
