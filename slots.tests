@@ -26,3 +26,11 @@ test "an entry displaces its slot's occupant, and leaves the other half alone" {
   slots.clear(3, :lower)
   expect slots.is_free(3, :lower) and slots.get(2, :upper) == 20
 }
+
+test "an entry that was cleared isn't found or displaced" {
+  var slots = Slots<Int, u8>.new(2, 0)
+  _ = slots.put(Entry { key: 1, value: 10 }, :lower)
+  slots.clear(1, :lower)
+  expect slots.get(1, :lower) is none
+  expect slots.put(Entry { key: 2, value: 20 }, :lower) is none
+}
