@@ -13,9 +13,10 @@ pub module
 
 must not panic
 
+import hint
 import ./hashing { Hashed }
 import ./queue { Queue }
-import ./slots { Entry, Half, Slots }
+import ./slots { Entry, Probe, Slots }
 
 pub data Limits {
   // At best half of them can be filled, so allow three for each key.
@@ -52,26 +53,21 @@ pub unique type Table<K: Hashed, V: Plain> {
   // Whether a key has been removed since the parked entries were last given a try.
   is_retry_due: Bool = false,
 }
-  claim @queue.entries.capacity() == @limits.queue_capacity
+  tested claim @queue.entries.capacity() == @limits.queue_capacity
   claim every method { @limits == old @limits }
 
   // So the size never wraps. It's kept with wrapping operators only because an importer's
   // `must not panic` would reject a guard that takes this claim to prove.
-  claim @size == @slots.filled() + @queue.entries.size
+  tested claim @size == @slots.filled() + @queue.entries.size
 
-  // No key is in two places.
-  claim every key: K {
-    Int(@slots.get(key, :lower) is not none)
-        + Int(@slots.get(key, :upper) is not none)
-        + Int(@queue.get(key) is not none)
-      <= 1
-  }
+  // No key is both in a slot and in the queue.
+  tested claim every key: K { @slots.get(key) is none or @queue.get(key) is none }
 
 // Reserves all the memory that the table will ever use. This is the one call with no ceiling, so
 // make it at startup. The seed chooses the keys' slots, and the same seed repeats a run exactly.
 pub fn Table.new(limits: Limits, seed: u64 = 0) -> Table<K, V> {
-  claim result.limits == limits and result.size == 0 and result.queued() == 0
-  claim every key: K { result.value_of(key) is none }
+  tested claim result.limits == limits and result.size == 0 and result.queued() == 0
+  tested claim every key: K { result.value_of(key) is none }
 
   Table {
     limits,
@@ -83,7 +79,7 @@ pub fn Table.new(limits: Limits, seed: u64 = 0) -> Table<K, V> {
 
 // Whether a new key would be accepted now.
 pub fn Table.has_room(self) -> Bool {
-  claim result == (@queued() < @limits.queue_capacity)
+  tested claim result == (@queued() < @limits.queue_capacity)
 
   @queue.has_room()
 }
@@ -96,52 +92,51 @@ pub fn Table.queued(self) -> Size { @queue.entries.size }
 pub fn Table.parked(self) -> Size { @queue.parked }
 
 // The value that `get` finds, for use in claims.
-pub spec fn Table.value_of(self, key: K) -> V? {
-  @slots.get(key, :lower) else @slots.get(key, :upper) else @queue.get(key)
-}
+pub spec fn Table.value_of(self, key: K) -> V? { @slots.get(key) else @queue.get(key) }
 
 // Finds a key's value, wherever its entry is. It makes no moves.
-pub fn Table.get(self, key: K) -> Answer<V> {
-  claim identical(result.value, @value_of(key))
-  claim 1 <= result.steps <= @limits.max_lookup_steps()
+pub inline fn Table.get(self, key: K) -> Answer<V> {
+  tested claim identical(result.value, @value_of(key))
+  tested claim 1 <= result.steps <= @limits.max_lookup_steps()
   claim terminates
   claim never allocates
   claim never frees
 
-  search = @search(key)
+  search = @search(@slots.probe(key))
   Answer { value: search.value, steps: search.steps }
 }
 
 // Stores a value, in place of the key's old one if it has one, and then advances. A new key is
 // refused if the queue is full. A refusal makes no moves, so call `advance` before trying again.
 // If that returns 0, the queue is full of parked entries, and only a removal can make room.
-pub fn Table.insert(edit self, key: K, value: V) -> Answer<V> fails QueueFull {
+pub inline fn Table.insert(edit self, key: K, value: V) -> Answer<V> fails QueueFull {
   spec previous = (old self).value_of(key)
 
-  claim fails == (previous is none and not (old self).has_room())
-  claim if fails { identical(self, old self) }
-  claim if succeeds {
+  tested claim fails == (previous is none and not (old self).has_room())
+  tested claim if fails { identical(self, old self) }
+  tested claim if succeeds {
     identical(@value_of(key), some(value)) and identical(result.value, previous)
   }
 
-  claim if succeeds { @size == old @size + Int(previous is none) }
-  claim every other: K {
+  tested claim if succeeds { @size == old @size + Int(previous is none) }
+  tested claim every other: K {
     other == key or identical(@value_of(other), (old self).value_of(other))
   }
 
-  claim if succeeds { 1 <= result.steps <= @limits.max_steps() }
-  claim if fails QueueFull { steps } { 1 <= steps <= @limits.max_lookup_steps() }
+  tested claim if succeeds { 1 <= result.steps <= @limits.max_steps() }
+  tested claim if fails QueueFull { steps } { 1 <= steps <= @limits.max_lookup_steps() }
   claim terminates
   claim never allocates
   claim never frees
 
-  search = @search(key)
+  probe = @slots.probe(key)
+  search = @search(probe)
   match search.place {
-    :in_slot(half) => _ = @slots.put(Entry { key, value }, half)
+    :in_slot(slot) => @slots.set_value(probe, slot, value)
     :in_queue(position) => @queue.set_value(position, value)
     :absent => {
       if not @has_room() { fail QueueFull { steps: search.steps } }
-      @add(Entry { key, value })
+      @add(probe, value)
     }
   }
 
@@ -149,21 +144,22 @@ pub fn Table.insert(edit self, key: K, value: V) -> Answer<V> fails QueueFull {
 }
 
 // Removes a key if it's there, and then advances.
-pub fn Table.remove(edit self, key: K) -> Answer<V> {
-  claim @value_of(key) is none and identical(result.value, (old self).value_of(key))
-  claim @size == old @size - Int(result.value is not none)
-  claim every other: K {
+pub inline fn Table.remove(edit self, key: K) -> Answer<V> {
+  tested claim @value_of(key) is none and identical(result.value, (old self).value_of(key))
+  tested claim @size == old @size - Int(result.value is not none)
+  tested claim every other: K {
     other == key or identical(@value_of(other), (old self).value_of(other))
   }
 
-  claim 1 <= result.steps <= @limits.max_steps()
+  tested claim 1 <= result.steps <= @limits.max_steps()
   claim terminates
   claim never allocates
   claim never frees
 
-  search = @search(key)
+  probe = @slots.probe(key)
+  search = @search(probe)
   match search.place {
-    :in_slot(half) => @slots.clear(key, half)
+    :in_slot(slot) => @slots.clear(probe, slot)
     :in_queue(position) => @queue.remove(position)
     :absent => {}
   }
@@ -181,16 +177,24 @@ pub fn Table.remove(edit self, key: K) -> Answer<V> {
 
 // Makes up to `moves_per_call` moves, and returns the steps that it took, which are 0 if there was
 // nothing to do. Every change ends with this, and a cycle that has time to spare can call it too.
-pub fn Table.advance(edit self) -> Int {
-  claim every key: K { identical(@value_of(key), (old self).value_of(key)) }
-  claim @size == old @size and @queued() <= (old self).queued()
-  claim if result < @limits.moves_per_call { @parked() == @queued() and not @is_retry_due }
-  claim 0 <= result <= @limits.moves_per_call
+pub inline fn Table.advance(edit self) -> Int {
+  tested claim every key: K { identical(@value_of(key), (old self).value_of(key)) }
+  tested claim @size == old @size and @queued() <= (old self).queued()
+  tested claim if result < @limits.moves_per_call { @parked() == @queued() and not @is_retry_due }
+  tested claim 0 <= result <= @limits.moves_per_call
   claim terminates
   claim never allocates
   claim never frees
 
-  var moves = 0
+  if @queued() > 0 { return @make_moves() }
+  @is_retry_due = false
+  0
+}
+
+// The calls above are inlined, so this keeps their rare work out of the caller's loop.
+fn Table.make_moves(edit self) -> Size {
+  hint.no_inline()
+  var moves: Size = 0
   while moves < @limits.moves_per_call {
     // A retry waits for the other entries, so that steady removals can't starve them.
     if not @queue.has_head() and replace(edit @is_retry_due, false) { @queue.unpark() }
@@ -202,16 +206,31 @@ pub fn Table.advance(edit self) -> Int {
   moves
 }
 
-type Place = in_slot(Half) | in_queue(Size) | absent
+type Place = in_slot(Size) | in_queue(Size) | absent
 type Search<V: Plain> { place: Place, value: V?, steps: Int }
 
-inline fn Table.search(self, key: K) -> Search<V> {
-  if @slots.get(key, :lower) is some(value) {
-    return Search { place: :in_slot(:lower), value, steps: 1 }
+// Which slot has a key is too random to branch on. So this chooses one by a tag, and has only
+// branches that nearly always go the same way for a key that's there, or for one that isn't.
+inline fn Table.search(self, probe: Probe<K>) -> Search<V> {
+  slot = @slots.likely_slot(probe)
+  if @slots.look(probe, slot) is some(value) {
+    return Search { place: :in_slot(slot), value, steps: 1 + Int(slot > probe.lower) }
   }
 
-  if @slots.get(key, :upper) is some(value) {
-    return Search { place: :in_slot(:upper), value, steps: 2 }
+  if slot > probe.lower and @queued() == 0 {
+    return Search { place: :absent, value: none, steps: 2 }
+  }
+
+  hint.cold_path()
+  @search_after(slot, probe.key)
+}
+
+// Looks in the places that come after a slot.
+fn Table.search_after(self, slot: Size, key: K) -> Search<V> {
+  hint.no_inline()
+  probe = @slots.probe(key)
+  if slot == probe.lower and @slots.look(probe, probe.upper) is some(value) {
+    return Search { place: :in_slot(probe.upper), value, steps: 2 }
   }
 
   if @queue.find(key) is some(position) {
@@ -222,20 +241,19 @@ inline fn Table.search(self, key: K) -> Search<V> {
   Search { place: :absent, value: none, steps: 2 + @queued() }
 }
 
-fn Table.add(edit self, entry: Entry<K, V>) {
+inline fn Table.add(edit self, probe: Probe<K>, value: V) {
   require @has_room()
-  proved require @value_of(entry.key) is none
-  claim identical(@value_of(entry.key), some(entry.value)) and @size == old @size + 1
-  claim every other: K {
-    other == entry.key or identical(@value_of(other), (old self).value_of(other))
+  proved require probe == @slots.probe(probe.key) and @value_of(probe.key) is none
+  tested claim identical(@value_of(probe.key), some(value)) and @size == old @size + 1
+  tested claim every other: K {
+    other == probe.key or identical(@value_of(other), (old self).value_of(other))
   }
 
-  if @slots.is_free(entry.key, :lower) {
-    _ = @slots.put(entry, :lower)
-  } else if @slots.is_free(entry.key, :upper) {
-    _ = @slots.put(entry, :upper)
+  slot = if @slots.is_free(probe.lower) { probe.lower } else { probe.upper }
+  if @slots.is_free(slot) {
+    _ = @slots.put(probe, slot, value)
   } else {
-    @queue.push(entry)
+    @queue.push(Entry { key: probe.key, value })
   }
 
   @size = @size +% 1
@@ -244,10 +262,12 @@ fn Table.add(edit self, entry: Entry<K, V>) {
 // The displaced entry takes the head's place in the queue, so a move never needs more room.
 fn Table.move_head(edit self) {
   require @queue.has_head()
-  claim every key: K { identical(@value_of(key), (old self).value_of(key)) }
-  claim @queued() <= (old self).queued()
+  tested claim every key: K { identical(@value_of(key), (old self).value_of(key)) }
+  tested claim @queued() <= (old self).queued()
 
-  match @slots.put(@queue.entries.at(@queue.parked), @queue.next_half()) {
+  head = @queue.entries.at(@queue.parked)
+  probe = @slots.probe(head.key)
+  match @slots.put(probe, probe.slot(@queue.next_half()), head.value) {
     some(displaced) => @queue.replace_head(displaced)
     none => @queue.remove(@queue.parked)
   }

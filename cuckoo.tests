@@ -39,6 +39,16 @@ test "each call reports the old value and its steps" {
   expect table.size == 2 and table.queued() == 0 and table.advance() == 0
 }
 
+test "a key is found in its upper slot when the lower one holds a key with the same hash" {
+  var table = pinned_table(4, 1)
+  crowd(edit table, 0, 2)
+  second = pinned(0, 0, id: 1)
+  expect table.get(second) == Answer { value: 1, steps: 2 }
+  expect table.insert(second, 5) == Answer { value: 1, steps: 3 }
+  expect table.remove(second) == Answer { value: 5, steps: 3 }
+  expect table.get(second) == Answer { value: none, steps: 2 }
+}
+
 test "every key is found after each move of a long chain" {
   var table = pinned_table(4, 1)
   var keys = lay_chain(edit table, 100)

@@ -8,55 +8,32 @@ pub type SlotCount = Size where it >= 2
 pub type Half = lower | upper
 pub data Entry<K: Hashed, V: Plain> { key: K, value: V }
 
-// This is smaller than an optional Entry, since its case can go in the padding beside the key.
-type Cell<K: Hashed, V: Plain> = unused | used(K, V)
+// A key with its tag and its two slots, so that a call only has to hash it once.
+pub data Probe<K: Hashed> { key: K, tag: u8, lower: Size, upper: Size }
 
-pub type Slots<K: Hashed, V: Plain> {
-  // A cell keeps its last entry after a removal. Only the tag says whether a slot is empty.
-  cells: List<Cell<K, V>>,
-  // A few bits of each occupant's hash. These stay in the cache when the cells don't, and spare a
-  // search the unpredictable branch on whether a slot is empty.
-  tags: List<u8>,
-  seed: u64,
-} where cells.size >= 2 and tags.size == cells.size
-  // A slot that isn't empty has an entry, with its own tag, in its own slot of that half.
-  tested claim every slot, tag in @tags {
-    tag == empty_tag
-      or (@cells[slot] is :used(key, _)
-        and tag == tag_for(key, @seed)
-        and slot == slot_for(key, half_of(slot, @cells.size), @cells.size, @seed))
-  }
-
-pub fn Slots.new(count: SlotCount, seed: u64) -> Slots<K, V> {
-  tested claim result.filled() == 0
-  tested claim every key: K {
-    result.get(key, :lower) is none and result.get(key, :upper) is none
-  }
-
-  // `List.filled` would leave pages of zeros for the system to supply in the middle of a later
-  // call.
-  cells = List.filled_by(count, _ => Cell<K, V>.unused)
-  Slots { cells, tags: List.filled(count, empty_tag), seed }
+pub inline fn Probe.slot(self, half: Half) -> Size {
+  if half is :lower { @lower } else { @upper }
 }
 
-// The key's slot in one half. Multiplying scales the hash to any size without a division, and goes
-// by its top bits, so rotating it gives the upper half bits of its own.
-fn slot_for(key: any Hashed, half: Half, count: SlotCount, seed: u64) -> Size {
-  claim result < count and half_of(result, count) == half
+spec fn Probe.admits(self, slot: Int, tag: u8) -> Bool {
+  tag == @tag and (slot == @lower or slot == @upper)
+}
 
-  hash = key.hash(seed)
-  middle = count / 2
-  match half {
-    :lower => scale(hash, middle)
-    :upper => middle + scale(hash.rotate_left(32), count - middle)
+// Where keys go. It has the size of each half, so that no call has to work those out.
+type Layout { lower_count: Size, upper_count: Size, seed: u64 }
+  where lower_count >= 1 and upper_count >= 1 and lower_count + upper_count <= Size.largest()
+
+// Multiplying scales the hash to any size without a division, and goes by its top bits, so rotating
+// it gives the upper half bits of its own.
+inline fn Layout.probe<K: Hashed>(self, key: K) -> Probe<K> {
+  hash = key.hash(@seed)
+  Probe {
+    key,
+    tag: u8(hash % 128),
+    lower: scale(hash, @lower_count),
+    upper: @lower_count + scale(hash.rotate_left(32), @upper_count),
   }
 }
-
-spec fn half_of(slot: Int, count: Int) -> Half {
-  if slot < count / 2 { :lower } else { :upper }
-}
-
-fn Slots.slot_for(self, key: K, half: Half) -> Size { slot_for(key, half, @cells.size, @seed) }
 
 fn scale(hash: u64, size: Size) -> Size {
   require size > 0
@@ -65,58 +42,103 @@ fn scale(hash: u64, size: Size) -> Size {
   Size(hash.mul_high(u64(size)))
 }
 
-fn tag_for(key: any Hashed, seed: u64) -> u8 { u8(key.hash(seed) % 128) }
+// This is smaller than an optional Entry, since its case can go in the padding beside the key.
+type Cell<K: Hashed, V: Plain> = unused | used(K, V)
 
-pub fn Slots.is_free(self, key: K, half: Half) -> Bool { @tags[@slot_for(key, half)] == empty_tag }
+pub type Slots<K: Hashed, V: Plain> {
+  // A cell keeps its last entry after a removal. Only the tag says whether a slot is empty.
+  cells: List<Cell<K, V>>,
+  // A few bits of each occupant's hash. These stay in the cache when the cells don't, and let a
+  // search choose a slot without a branch.
+  tags: List<u8>,
+  layout: Layout,
+} where cells.size == layout.lower_count + layout.upper_count and tags.size == cells.size
+  // A slot that isn't empty has an entry, with its own tag, in one of its own two slots.
+  tested claim every slot, tag in @tags {
+    tag == empty_tag or (@cells[slot] is :used(key, _) and @layout.probe(key).admits(slot, tag))
+  }
 
-pub fn Slots.get(self, key: K, half: Half) -> V? {
-  slot = @slot_for(key, half)
-  if @tags[slot] != tag_for(key, @seed) { return none }
-  if @cells[slot] is :used(held, value) and held == key { value } else { none }
+  // No key is in both of its slots.
+  tested claim every key: K { @get_in(key, :lower) is none or @get_in(key, :upper) is none }
+
+pub fn Slots.new(count: SlotCount, seed: u64) -> Slots<K, V> {
+  tested claim result.filled() == 0
+  tested claim every key: K { result.get(key) is none }
+
+  // `List.filled` would leave pages of zeros for the system to supply in the middle of a later
+  // call.
+  cells = List.filled_by(count, _ => Cell<K, V>.unused)
+  layout = Layout { lower_count: count / 2, upper_count: count - count / 2, seed }
+  Slots { cells, tags: List.filled(count, empty_tag), layout }
 }
 
-// Puts an entry in its slot in one half, and returns the entry that was there.
-pub fn Slots.put(edit self, entry: Entry<K, V>, half: Half) -> Entry<K, V>? {
-  tested claim identical(@get(entry.key, half), some(entry.value))
-  tested claim (result is none) == (old self).is_free(entry.key, half)
+pub inline fn Slots.probe(self, key: K) -> Probe<K> { @layout.probe(key) }
+
+spec fn Slots.get_in(self, key: K, half: Half) -> V? { @look(@probe(key), @probe(key).slot(half)) }
+
+pub spec fn Slots.get(self, key: K) -> V? { @get_in(key, :lower) else @get_in(key, :upper) }
+
+pub spec fn Slots.filled(self) -> Int { @tags.count(tag => tag != empty_tag) }
+
+// Whether the probe was made for these slots, and the slot is one of its two.
+spec fn Slots.matches(self, probe: Probe<K>, slot: Size) -> Bool {
+  probe == @probe(probe.key) and (slot == probe.lower or slot == probe.upper)
+}
+
+// The first slot that the key could be in, going by the lower slot's tag.
+pub inline fn Slots.likely_slot(self, probe: Probe<K>) -> Size {
+  if @tags[probe.lower] == probe.tag { probe.lower } else { probe.upper }
+}
+
+pub inline fn Slots.is_free(self, slot: Size) -> Bool { @tags[slot] == empty_tag }
+
+// The key's value, if it's in this slot.
+pub inline fn Slots.look(self, probe: Probe<K>, slot: Size) -> V? {
+  if @tags[slot] != probe.tag { return none }
+  if @cells[slot] is :used(key, value) and key == probe.key { value } else { none }
+}
+
+// Puts a new key in one of its slots, and returns the entry that was there.
+pub inline fn Slots.put(edit self, probe: Probe<K>, slot: Size, value: V) -> Entry<K, V>? {
+  proved require @matches(probe, slot) and @get(probe.key) is none
+  tested claim identical(@get(probe.key), some(value))
+  tested claim (result is none) == (old self).is_free(slot)
   tested claim @filled() == (old self).filled() + Int(result is none)
-  tested claim if (old self).get(entry.key, half) is not none { result?.key == entry.key }
   tested claim if result is some(displaced) {
-    identical((old self).get(displaced.key, half), some(displaced.value))
-      and (displaced.key == entry.key or @get(displaced.key, half) is none)
+    identical((old self).get(displaced.key), some(displaced.value)) and @get(displaced.key) is none
   }
 
   tested claim every other: K {
-    every side: Half {
-      (side == half and (other == entry.key or result?.key == other))
-        or identical(@get(other, side), (old self).get(other, side))
-    }
+    other == probe.key or result?.key == other or identical(@get(other), (old self).get(other))
   }
 
-  slot = @slot_for(entry.key, half)
   displaced = @occupant(slot)
-  @tags[slot] = tag_for(entry.key, @seed)
-  @cells[slot] = :used(entry.key, entry.value)
+  @tags[slot] = probe.tag
+  @cells[slot] = :used(probe.key, value)
   displaced
 }
 
-fn Slots.occupant(self, slot: Size) -> Entry<K, V>? {
-  require slot < @cells.size
-
-  if @tags[slot] == empty_tag { return none }
+inline fn Slots.occupant(self, slot: Size) -> Entry<K, V>? {
+  if @is_free(slot) { return none }
   if @cells[slot] is :used(key, value) { Entry { key, value } } else { none }
 }
 
-pub fn Slots.clear(edit self, key: K, half: Half) {
-  proved require @get(key, half) is not none
-  tested claim @get(key, half) is none and @filled() == (old self).filled() - 1
+pub inline fn Slots.set_value(edit self, probe: Probe<K>, slot: Size, value: V) {
+  proved require @matches(probe, slot) and @look(probe, slot) is not none
+  tested claim identical(@get(probe.key), some(value)) and @filled() == (old self).filled()
   tested claim every other: K {
-    every side: Half {
-      (side == half and other == key) or identical(@get(other, side), (old self).get(other, side))
-    }
+    other == probe.key or identical(@get(other), (old self).get(other))
   }
 
-  @tags[@slot_for(key, half)] = empty_tag
+  @cells[slot] = :used(probe.key, value)
 }
 
-pub spec fn Slots.filled(self) -> Int { @tags.count(tag => tag != empty_tag) }
+pub inline fn Slots.clear(edit self, probe: Probe<K>, slot: Size) {
+  proved require @matches(probe, slot) and @look(probe, slot) is not none
+  tested claim @get(probe.key) is none and @filled() == (old self).filled() - 1
+  tested claim every other: K {
+    other == probe.key or identical(@get(other), (old self).get(other))
+  }
+
+  @tags[slot] = empty_tag
+}

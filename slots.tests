@@ -2,14 +2,14 @@ type FewSlots = Int where 2 <= it <= 99
 
 test "a key has one slot in each half" (count: FewSlots, seed: u64, key: Int) {
   slots = Slots<Int, u8>.new(count, seed)
-  expect slots.slot_for(key, :lower) < count / 2 <= slots.slot_for(key, :upper) < count
+  expect slots.probe(key).lower < count / 2 <= slots.probe(key).upper < count
 }
 
 test "a run of keys uses every pair of slots about equally" {
   slots = Slots<Int, u8>.new(9, 0)
   var pairs = Map<(Int, Int), Int>()
   for key in 0..20_000 {
-    pairs.increment((slots.slot_for(key, :lower), slots.slot_for(key, :upper)))
+    pairs.increment((slots.probe(key).lower, slots.probe(key).upper))
   }
 
   expect pairs.size == 4 * 5
@@ -18,19 +18,21 @@ test "a run of keys uses every pair of slots about equally" {
 
 test "an entry displaces its slot's occupant, and leaves the other half alone" {
   var slots = Slots<Int, u8>.new(2, 0)
-  expect slots.put(Entry { key: 1, value: 10 }, :lower) is none
-  expect slots.put(Entry { key: 2, value: 20 }, :upper) is none
-  expect slots.put(Entry { key: 3, value: 30 }, :lower) == Entry<Int, u8> { key: 1, value: 10 }
-  expect slots.get(1, :lower) is none and slots.get(3, :lower) == 30
+  (first, second, third) = (slots.probe(1), slots.probe(2), slots.probe(3))
+  expect slots.put(first, 0, 10) is none
+  expect slots.put(second, 1, 20) is none
+  expect slots.put(third, 0, 30) == Entry<Int, u8> { key: 1, value: 10 }
+  expect slots.look(first, 0) is none and slots.look(third, 0) == 30
 
-  slots.clear(3, :lower)
-  expect slots.is_free(3, :lower) and slots.get(2, :upper) == 20
+  slots.clear(third, 0)
+  expect slots.is_free(0) and slots.look(second, 1) == 20
 }
 
 test "an entry that was cleared isn't found or displaced" {
   var slots = Slots<Int, u8>.new(2, 0)
-  _ = slots.put(Entry { key: 1, value: 10 }, :lower)
-  slots.clear(1, :lower)
-  expect slots.get(1, :lower) is none
-  expect slots.put(Entry { key: 2, value: 20 }, :lower) is none
+  probe = slots.probe(1)
+  _ = slots.put(probe, 0, 10)
+  slots.clear(probe, 0)
+  expect slots.look(probe, 0) is none
+  expect slots.put(slots.probe(2), 0, 20) is none
 }
