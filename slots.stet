@@ -87,6 +87,10 @@ spec fn Slots.matches(self, probe: Probe<K>, slot: Size) -> Bool {
 
 // The first slot that the key could be in, going by the lower slot's tag.
 pub inline fn Slots.likely_slot(self, probe: Probe<K>) -> Size {
+  // In a large table, a call then waits for memory once, and not for each tag and cell in turn.
+  @tags.prefetch(probe.upper)
+  @cells.prefetch(probe.lower)
+  @cells.prefetch(probe.upper)
   if @tags[probe.lower] == probe.tag { probe.lower } else { probe.upper }
 }
 
@@ -112,6 +116,7 @@ pub inline fn Slots.put(edit self, probe: Probe<K>, slot: Size, value: V) -> Ent
     other == probe.key or result?.key == other or identical(@get(other), (old self).get(other))
   }
 
+  @cells.prefetch(slot)
   displaced = @occupant(slot)
   @tags[slot] = probe.tag
   @cells[slot] = :used(probe.key, value)
