@@ -53,21 +53,21 @@ pub unique type Table<K: Hashed, V: Plain> {
   // Whether a key has been removed since the parked entries were last given a try.
   is_retry_due: Bool = false,
 }
-  tested claim @queue.entries.capacity() == @limits.queue_capacity
+  claim @queue.entries.capacity() == @limits.queue_capacity
   claim every method { @limits == old @limits }
 
   // So the size never wraps. It's kept with wrapping operators only because an importer's
   // `must not panic` would reject a guard that takes this claim to prove.
-  tested claim @size == @slots.filled() + @queue.entries.size
+  claim @size == @slots.filled() + @queue.entries.size
 
   // No key is both in a slot and in the queue.
-  tested claim every key: K { @slots.get(key) is none or @queue.get(key) is none }
+  claim every key: K { @slots.get(key) is none or @queue.get(key) is none }
 
 // Reserves all the memory that the table will ever use. This is the one call with no ceiling, so
 // make it at startup. The seed chooses the keys' slots, and the same seed repeats a run exactly.
 pub fn Table.new(limits: Limits, seed: u64 = 0) -> Table<K, V> {
-  tested claim result.limits == limits and result.size == 0 and result.queued() == 0
-  tested claim every key: K { result.value_of(key) is none }
+  claim result.limits == limits and result.size == 0 and result.queued() == 0
+  claim every key: K { result.value_of(key) is none }
 
   Table {
     limits,
@@ -79,7 +79,7 @@ pub fn Table.new(limits: Limits, seed: u64 = 0) -> Table<K, V> {
 
 // Whether a new key would be accepted now.
 pub fn Table.has_room(self) -> Bool {
-  tested claim result == (@queued() < @limits.queue_capacity)
+  claim result == (@queued() < @limits.queue_capacity)
 
   @queue.has_room()
 }
@@ -96,8 +96,8 @@ pub spec fn Table.value_of(self, key: K) -> V? { @slots.get(key) else @queue.get
 
 // Finds a key's value, wherever its entry is. It makes no moves.
 pub inline fn Table.get(self, key: K) -> Answer<V> {
-  tested claim identical(result.value, @value_of(key))
-  tested claim 1 <= result.steps <= @limits.max_lookup_steps()
+  claim identical(result.value, @value_of(key))
+  claim 1 <= result.steps <= @limits.max_lookup_steps()
   claim terminates
   claim never allocates
   claim never frees
@@ -112,19 +112,19 @@ pub inline fn Table.get(self, key: K) -> Answer<V> {
 pub inline fn Table.insert(edit self, key: K, value: V) -> Answer<V> fails QueueFull {
   spec previous = (old self).value_of(key)
 
-  tested claim fails == (previous is none and not (old self).has_room())
-  tested claim if fails { identical(self, old self) }
-  tested claim if succeeds {
+  claim fails == (previous is none and not (old self).has_room())
+  claim if fails { identical(self, old self) }
+  claim if succeeds {
     identical(@value_of(key), some(value)) and identical(result.value, previous)
   }
 
-  tested claim if succeeds { @size == old @size + Int(previous is none) }
-  tested claim every other: K {
+  claim if succeeds { @size == old @size + Int(previous is none) }
+  claim every other: K {
     other == key or identical(@value_of(other), (old self).value_of(other))
   }
 
-  tested claim if succeeds { 1 <= result.steps <= @limits.max_steps() }
-  tested claim if fails QueueFull { steps } { 1 <= steps <= @limits.max_lookup_steps() }
+  claim if succeeds { 1 <= result.steps <= @limits.max_steps() }
+  claim if fails QueueFull { steps } { 1 <= steps <= @limits.max_lookup_steps() }
   claim terminates
   claim never allocates
   claim never frees
@@ -145,13 +145,13 @@ pub inline fn Table.insert(edit self, key: K, value: V) -> Answer<V> fails Queue
 
 // Removes a key if it's there, and then advances.
 pub inline fn Table.remove(edit self, key: K) -> Answer<V> {
-  tested claim @value_of(key) is none and identical(result.value, (old self).value_of(key))
-  tested claim @size == old @size - Int(result.value is not none)
-  tested claim every other: K {
+  claim @value_of(key) is none and identical(result.value, (old self).value_of(key))
+  claim @size == old @size - Int(result.value is not none)
+  claim every other: K {
     other == key or identical(@value_of(other), (old self).value_of(other))
   }
 
-  tested claim 1 <= result.steps <= @limits.max_steps()
+  claim 1 <= result.steps <= @limits.max_steps()
   claim terminates
   claim never allocates
   claim never frees
@@ -178,10 +178,10 @@ pub inline fn Table.remove(edit self, key: K) -> Answer<V> {
 // Makes up to `moves_per_call` moves, and returns the steps that it took, which are 0 if there was
 // nothing to do. Every change ends with this, and a cycle that has time to spare can call it too.
 pub inline fn Table.advance(edit self) -> Int {
-  tested claim every key: K { identical(@value_of(key), (old self).value_of(key)) }
-  tested claim @size == old @size and @queued() <= (old self).queued()
-  tested claim if result < @limits.moves_per_call { @parked() == @queued() and not @is_retry_due }
-  tested claim 0 <= result <= @limits.moves_per_call
+  claim every key: K { identical(@value_of(key), (old self).value_of(key)) }
+  claim @size == old @size and @queued() <= (old self).queued()
+  claim if result < @limits.moves_per_call { @parked() == @queued() and not @is_retry_due }
+  claim 0 <= result <= @limits.moves_per_call
   claim terminates
   claim never allocates
   claim never frees
@@ -193,6 +193,11 @@ pub inline fn Table.advance(edit self) -> Int {
 
 // The calls above are inlined, so this keeps their rare work out of the caller's loop.
 fn Table.make_moves(edit self) -> Size {
+  claim every key: K { identical(@value_of(key), (old self).value_of(key)) }
+  claim @size == old @size and @queued() <= (old self).queued()
+  claim if result < @limits.moves_per_call { @parked() == @queued() and not @is_retry_due }
+  claim result <= @limits.moves_per_call
+
   hint.no_inline()
   var moves: Size = 0
   while moves < @limits.moves_per_call {
@@ -244,8 +249,8 @@ fn Table.search_after(self, slot: Size, key: K) -> Search<V> {
 inline fn Table.add(edit self, probe: Probe<K>, value: V) {
   require @has_room()
   proved require probe == @slots.probe(probe.key) and @value_of(probe.key) is none
-  tested claim identical(@value_of(probe.key), some(value)) and @size == old @size + 1
-  tested claim every other: K {
+  claim identical(@value_of(probe.key), some(value)) and @size == old @size + 1
+  claim every other: K {
     other == probe.key or identical(@value_of(other), (old self).value_of(other))
   }
 
@@ -262,8 +267,8 @@ inline fn Table.add(edit self, probe: Probe<K>, value: V) {
 // The displaced entry takes the head's place in the queue, so a move never needs more room.
 fn Table.move_head(edit self) {
   require @queue.has_head()
-  tested claim every key: K { identical(@value_of(key), (old self).value_of(key)) }
-  tested claim @queued() <= (old self).queued()
+  claim every key: K { identical(@value_of(key), (old self).value_of(key)) }
+  claim @queued() <= (old self).queued()
 
   head = @queue.entries.at(@queue.parked)
   probe = @slots.probe(head.key)

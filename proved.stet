@@ -24,26 +24,26 @@ spec fn writes() -> Int {
 }
 
 pub fn get_steps(table: Table<u64, u64>, key: u64) -> Int {
-  tested claim has_looked(result)
+  claim has_looked(result)
 
   table.get(key).steps
 }
 
 pub fn insert_steps(edit table: Table<u64, u64>, key: u64, value: u64) -> Int {
-  tested claim has_looked(result - writes())
+  claim has_looked(result - writes())
 
   answer = table.insert(key, value) catch refusal { return refusal.steps }
   answer.steps
 }
 
 pub fn remove_steps(edit table: Table<u64, u64>, key: u64) -> Answer<u64> {
-  tested claim has_looked(result.steps - Int(result.value is not none) - Slots.put.calls.size)
+  claim has_looked(result.steps - Int(result.value is not none) - Slots.put.calls.size)
 
   table.remove(key)
 }
 
 pub fn advance_steps(edit table: Table<u64, u64>) -> Int {
-  tested claim result == Slots.put.calls.size
+  claim result == Slots.put.calls.size
 
   table.advance()
 }

@@ -54,16 +54,16 @@ pub type Slots<K: Hashed, V: Plain> {
   layout: Layout,
 } where cells.size == layout.lower_count + layout.upper_count and tags.size == cells.size
   // A slot that isn't empty has an entry, with its own tag, in one of its own two slots.
-  tested claim every slot, tag in @tags {
+  claim every slot, tag in @tags {
     tag == empty_tag or (@cells[slot] is :used(key, _) and @layout.probe(key).admits(slot, tag))
   }
 
   // No key is in both of its slots.
-  tested claim every key: K { @get_in(key, :lower) is none or @get_in(key, :upper) is none }
+  claim every key: K { @get_in(key, :lower) is none or @get_in(key, :upper) is none }
 
 pub fn Slots.new(count: SlotCount, seed: u64) -> Slots<K, V> {
-  tested claim result.filled() == 0
-  tested claim every key: K { result.get(key) is none }
+  claim result.filled() == 0
+  claim every key: K { result.get(key) is none }
 
   // `List.filled` would leave pages of zeros for the system to supply in the middle of a later
   // call.
@@ -87,6 +87,8 @@ spec fn Slots.matches(self, probe: Probe<K>, slot: Size) -> Bool {
 
 // The first slot that the key could be in, going by the lower slot's tag.
 pub inline fn Slots.likely_slot(self, probe: Probe<K>) -> Size {
+  require probe.lower < @tags.size
+
   // In a large table, a call then waits for memory once, and not for each tag and cell in turn.
   @tags.prefetch(probe.upper)
   @cells.prefetch(probe.lower)
@@ -94,10 +96,16 @@ pub inline fn Slots.likely_slot(self, probe: Probe<K>) -> Size {
   if @tags[probe.lower] == probe.tag { probe.lower } else { probe.upper }
 }
 
-pub inline fn Slots.is_free(self, slot: Size) -> Bool { @tags[slot] == empty_tag }
+pub inline fn Slots.is_free(self, slot: Size) -> Bool {
+  require slot < @tags.size
+
+  @tags[slot] == empty_tag
+}
 
 // The key's value, if it's in this slot.
 pub inline fn Slots.look(self, probe: Probe<K>, slot: Size) -> V? {
+  require slot < @tags.size
+
   if @tags[slot] != probe.tag { return none }
   if @cells[slot] is :used(key, value) and key == probe.key { value } else { none }
 }
@@ -105,17 +113,18 @@ pub inline fn Slots.look(self, probe: Probe<K>, slot: Size) -> V? {
 // Puts a new key in one of its slots, and returns the entry that was there.
 pub inline fn Slots.put(edit self, probe: Probe<K>, slot: Size, value: V) -> Entry<K, V>? {
   proved require @matches(probe, slot) and @get(probe.key) is none
-  tested claim identical(@get(probe.key), some(value))
-  tested claim (result is none) == (old self).is_free(slot)
-  tested claim @filled() == (old self).filled() + Int(result is none)
-  tested claim if result is some(displaced) {
+  claim identical(@get(probe.key), some(value))
+  claim (result is none) == (old self).is_free(slot)
+  claim @filled() == (old self).filled() + Int(result is none)
+  claim if result is some(displaced) {
     identical((old self).get(displaced.key), some(displaced.value)) and @get(displaced.key) is none
   }
 
-  tested claim every other: K {
+  claim every other: K {
     other == probe.key or result?.key == other or identical(@get(other), (old self).get(other))
   }
 
+  // A move would otherwise wait for the tag before it asked for the cell.
   @cells.prefetch(slot)
   displaced = @occupant(slot)
   @tags[slot] = probe.tag
@@ -130,8 +139,8 @@ inline fn Slots.occupant(self, slot: Size) -> Entry<K, V>? {
 
 pub inline fn Slots.set_value(edit self, probe: Probe<K>, slot: Size, value: V) {
   proved require @matches(probe, slot) and @look(probe, slot) is not none
-  tested claim identical(@get(probe.key), some(value)) and @filled() == (old self).filled()
-  tested claim every other: K {
+  claim identical(@get(probe.key), some(value)) and @filled() == (old self).filled()
+  claim every other: K {
     other == probe.key or identical(@get(other), (old self).get(other))
   }
 
@@ -140,8 +149,8 @@ pub inline fn Slots.set_value(edit self, probe: Probe<K>, slot: Size, value: V) 
 
 pub inline fn Slots.clear(edit self, probe: Probe<K>, slot: Size) {
   proved require @matches(probe, slot) and @look(probe, slot) is not none
-  tested claim @get(probe.key) is none and @filled() == (old self).filled() - 1
-  tested claim every other: K {
+  claim @get(probe.key) is none and @filled() == (old self).filled() - 1
+  claim every other: K {
     other == probe.key or identical(@get(other), (old self).get(other))
   }
 
