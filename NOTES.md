@@ -24,3 +24,4 @@
 - After any key is removed, every parked entry gets another try, once no other entry is waiting. An
   entry that arrives during those tries waits for them.
 - Removing a key that isn't there still makes moves.
+- A removed entry's bytes stay in the table's memory until its place is used again.

@@ -49,7 +49,18 @@ Allow three slots for each key, since a large table can't be much more than half
 | 45% | 16 | 4 |
 | 50% | 16 | 1.1% |
 
-With 65,536 keys on one x86-64 machine, it averaged 10 ns for a hit, 3 ns for a miss and 33 ns for an insertion.
+bench/tracks.stet times a control loop, whose cycle has 60 hits, 10 misses, 10 replacements, 10 removals, 10 insertions and an `advance()`. These are nanoseconds for each call, on one shared x86-64 machine. The percentiles are of calls timed alone, and include about 35 ns for reading the clock.
+
+| Key and value | Keys | Mean | 99% | 99.9% | Memory |
+|-|-|-|-|-|-|
+| u64 and u64 | 1,000 | 6 | 110 | 190 | 55 KB |
+| | 50,000 | 12 | 270 | 430 | 2.7 MB |
+| | 1,000,000 | 46 | 470 | 940 | 54 MB |
+| A u8 with a u32, and 32 bytes | 1,000 | 11 | 130 | 220 | 124 KB |
+| | 50,000 | 23 | 380 | 560 | 6.2 MB |
+| | 1,000,000 | 57 | 480 | 1,030 | 123 MB |
+
+A large table spends most of its time waiting for memory. Each call fetches both of its key's slots at once, which shortens the slowest calls, but makes a miss cost nearly as much as a hit.
 
 ## What's proved
 These hold for all limits and seeds, however poor the hash is.
@@ -62,6 +73,7 @@ The compiler also checks that `get`, `insert`, `remove` and `advance` never allo
 
 ## What's only tested
 - Moves make progress, endless chains are parked, and parked entries are tried again after a removal. Once `advance()` returns 0, the queue holds no more keys than the best arrangement of the slots would leave over.
+- Every answer, step count and refusal is the same as that of a plain table, in tests/plain.tests.
 - The hash spreads keys well enough for a million of them to be inserted and replaced in three million slots with no refusal.
 
 That a step has no loop in it, and that calls after startup cause no page faults in the table's memory, were checked by hand.
