@@ -13,7 +13,6 @@ pub module
 
 must not panic
 
-import hint
 import ./hashing { Hashed }
 import ./queue { Queue }
 import ./slots { Entry, Probe, Slots }
@@ -191,14 +190,13 @@ pub inline fn Table.advance(edit self) -> Int {
   0
 }
 
-// The calls above are inlined, so this keeps their rare work out of the caller's loop.
+// This is apart from `advance` so that only the test for an empty queue has to be inlined.
 fn Table.make_moves(edit self) -> Size {
   claim every key: K { identical(@value_of(key), (old self).value_of(key)) }
   claim @size == old @size and @queued() <= (old self).queued()
   claim if result < @limits.moves_per_call { @parked() == @queued() and not @is_retry_due }
   claim result <= @limits.moves_per_call
 
-  hint.no_inline()
   var moves: Size = 0
   while moves < @limits.moves_per_call {
     // A retry waits for the other entries, so that steady removals can't starve them.
@@ -226,13 +224,11 @@ inline fn Table.search(self, probe: Probe<K>) -> Search<V> {
     return Search { place: :absent, value: none, steps: 2 }
   }
 
-  hint.cold_path()
   @search_after(slot, probe.key)
 }
 
 // Looks in the places that come after a slot.
 fn Table.search_after(self, slot: Size, key: K) -> Search<V> {
-  hint.no_inline()
   probe = @slots.probe(key)
   if slot == probe.lower and @slots.look(probe, probe.upper) is some(value) {
     return Search { place: :in_slot(probe.upper), value, steps: 2 }
