@@ -49,7 +49,7 @@ Allow three slots for each key, since a large table can't be much more than half
 | 45% | 16 | 4 |
 | 50% | 16 | 1.1% |
 
-bench/tracks.stet times a control loop, whose cycle has 60 hits, 10 misses, 10 replacements, 10 removals, 10 insertions and an `advance()`. These are nanoseconds for each call, on one shared x86-64 machine. The percentiles are of calls timed alone, and include about 35 ns for reading the clock.
+bench/tracks.stet times a control loop, whose cycle has 60 hits, 10 misses, 10 replacements, 10 removals, 10 insertions and an `advance()`. These are nanoseconds for each call, on one shared x86-64 machine. The percentiles are of calls timed alone, and include about 40 ns for reading the clock.
 
 | Key and value | Keys | Mean | 99% | 99.9% | Memory |
 |-|-|-|-|-|-|
