@@ -52,7 +52,7 @@ pub unique type Table<K: Hashed, V: Plain> {
   // Whether a key has been removed since the parked entries were last given a try.
   is_retry_due: Bool = false,
 }
-  claim @queue.entries.capacity() == @limits.queue_capacity
+  claim @slots.count() == @limits.slots and @queue.entries.capacity() == @limits.queue_capacity
   claim every method { @limits == old @limits }
 
   // So the size never wraps. It's kept with wrapping operators only because an importer's

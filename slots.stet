@@ -53,6 +53,8 @@ pub type Slots<K: Hashed, V: Plain> {
   tags: List<u8>,
   layout: Layout,
 } where cells.size == layout.lower_count + layout.upper_count and tags.size == cells.size
+  claim @layout.lower_count == @cells.size / 2
+
   // A slot that isn't empty has an entry, with its own tag, in one of its own two slots.
   claim every slot, tag in @tags {
     tag == empty_tag or (@cells[slot] is :used(key, _) and @layout.probe(key).admits(slot, tag))
@@ -61,8 +63,11 @@ pub type Slots<K: Hashed, V: Plain> {
   // No key is in both of its slots.
   claim every key: K { @get_in(key, :lower) is none or @get_in(key, :upper) is none }
 
+  // A key's slots never change.
+  claim every method { @layout == old @layout }
+
 pub fn Slots.new(count: SlotCount, seed: u64) -> Slots<K, V> {
-  claim result.filled() == 0
+  claim result.count() == count and result.filled() == 0
   claim every key: K { result.get(key) is none }
 
   // `List.filled` would leave pages of zeros for the system to supply in the middle of a later
@@ -72,7 +77,14 @@ pub fn Slots.new(count: SlotCount, seed: u64) -> Slots<K, V> {
   Slots { cells, tags: List.filled(count, empty_tag), layout }
 }
 
-pub inline fn Slots.probe(self, key: K) -> Probe<K> { @layout.probe(key) }
+pub spec fn Slots.count(self) -> Int { @tags.size }
+
+pub inline fn Slots.probe(self, key: K) -> Probe<K> {
+  // A key has one slot in each half, so its two slots are never the same.
+  claim result.key == key and result.lower < @count() / 2 <= result.upper < @count()
+
+  @layout.probe(key)
+}
 
 spec fn Slots.get_in(self, key: K, half: Half) -> V? { @look(@probe(key), @probe(key).slot(half)) }
 

@@ -5,6 +5,12 @@ test "a key has one slot in each half" (count: FewSlots, seed: u64, key: Int) {
   expect slots.probe(key).lower < count / 2 <= slots.probe(key).upper < count
 }
 
+test "a key has one slot in each half of the largest layout" (seed: u64, key: Int) {
+  middle = Size.largest() / 2
+  probe = Layout { lower_count: middle, upper_count: middle, seed }.probe(key)
+  expect probe.lower < middle <= probe.upper < 2 * middle
+}
+
 test "a run of keys uses every pair of slots about equally" {
   slots = Slots<Int, u8>.new(9, 0)
   var pairs = Map<(Int, Int), Int>()
