@@ -220,20 +220,17 @@ inline fn Table.search(self, probe: Probe<K>) -> Search<V> {
     return Search { place: :in_slot(slot), value, steps: 1 + Int(slot > probe.lower) }
   }
 
-  if slot > probe.lower and @queued() == 0 {
-    return Search { place: :absent, value: none, steps: 2 }
-  }
-
-  @search_after(slot, probe.key)
-}
-
-// Looks in the places that come after a slot.
-fn Table.search_after(self, slot: Size, key: K) -> Search<V> {
-  probe = @slots.probe(key)
+  // The lower slot's tag may have been another key's.
   if slot == probe.lower and @slots.look(probe, probe.upper) is some(value) {
     return Search { place: :in_slot(probe.upper), value, steps: 2 }
   }
 
+  if @queued() == 0 { return Search { place: :absent, value: none, steps: 2 } }
+  @search_queue(probe.key)
+}
+
+// This is apart from `search` so that its loop isn't inlined.
+fn Table.search_queue(self, key: K) -> Search<V> {
   if @queue.find(key) is some(position) {
     value = @queue.entries.at(position).value
     return Search { place: :in_queue(position), value, steps: 2 + position + 1 }
