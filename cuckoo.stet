@@ -16,6 +16,7 @@ must not panic
 import ./hashing { Hashed }
 import ./queue { Queue }
 import ./slots { Entry, Probe, Slots }
+import ./steps { has_taken, writes }
 
 pub data Limits {
   // At best half of them can be filled, so allow three for each key.
@@ -128,18 +129,8 @@ pub inline fn Table.insert(edit self, key: K, value: V) -> Answer<V> fails Queue
   claim never allocates
   claim never frees
 
-  probe = @slots.probe(key)
-  search = @search(probe)
-  match search.place {
-    :in_slot(slot) => @slots.set_value(probe, slot, value)
-    :in_queue(position) => @queue.set_value(position, value)
-    :absent => {
-      if not @has_room() { fail QueueFull { steps: search.steps } }
-      @add(probe, value)
-    }
-  }
-
-  Answer { value: search.value, steps: search.steps + 1 + @advance() }
+  stored = @store(@slots.probe(key), value)
+  Answer { value: stored.value, steps: stored.steps + @advance() }
 }
 
 // Removes a key if it's there, and then advances.
@@ -155,23 +146,8 @@ pub inline fn Table.remove(edit self, key: K) -> Answer<V> {
   claim never allocates
   claim never frees
 
-  probe = @slots.probe(key)
-  search = @search(probe)
-  match search.place {
-    :in_slot(slot) => @slots.clear(probe, slot)
-    :in_queue(position) => @queue.remove(position)
-    :absent => {}
-  }
-
-  // Even a queued key's removal can make room, since the chain that displaced it may have left
-  // behind a key that could move out again.
-  was_found = search.place is not :absent
-  if was_found {
-    @is_retry_due = true
-    @size = @size -% 1
-  }
-
-  Answer { value: search.value, steps: search.steps + Int(was_found) + @advance() }
+  erased = @erase(@slots.probe(key))
+  Answer { value: erased.value, steps: erased.steps + @advance() }
 }
 
 // Makes up to `moves_per_call` moves, and returns the steps that it took, which are 0 if there was
@@ -202,12 +178,15 @@ fn Table.make_moves(edit self) -> Size {
     // A retry waits for the other entries, so that steady removals can't starve them.
     if not @queue.has_head() and replace(edit @is_retry_due, false) { @queue.unpark() }
     if not @queue.has_head() { break }
-    @move_head()
+    @move_head(@slots.probe(@queue.head().key))
     moves += 1
   }
 
   moves
 }
+
+// Nothing below hashes a key. The prover can't tell what an unknown hash would call, so that's what
+// lets these functions make claims about their looks and writes.
 
 type Place = in_slot(Size) | in_queue(Size) | absent
 type Search<V: Plain> { place: Place, value: V?, steps: Int }
@@ -215,6 +194,9 @@ type Search<V: Plain> { place: Place, value: V?, steps: Int }
 // Which slot has a key is too random to branch on. So this chooses one by a tag, and has only
 // branches that nearly always go the same way for a key that's there, or for one that isn't.
 inline fn Table.search(self, probe: Probe<K>) -> Search<V> {
+  proved require probe == @slots.probe(probe.key)
+  claim has_taken<K, V>(result.steps)
+
   slot = @slots.likely_slot(probe)
   if @slots.look(probe, slot) is some(value) {
     return Search { place: :in_slot(slot), value, steps: 1 + Int(slot > probe.lower) }
@@ -239,9 +221,48 @@ fn Table.search_queue(self, key: K) -> Search<V> {
   Search { place: :absent, value: none, steps: 2 + @queued() }
 }
 
+// An insertion, up to its moves.
+inline fn Table.store(edit self, probe: Probe<K>, value: V) -> Answer<V> fails QueueFull {
+  proved require probe == @slots.probe(probe.key)
+  claim if succeeds { has_taken<K, V>(result.steps) }
+  claim if fails QueueFull { steps } { has_taken<K, V>(steps) }
+
+  search = @search(probe)
+  match search.place {
+    :in_slot(slot) => @slots.set_value(probe, slot, value)
+    :in_queue(position) => @queue.set_value(position, value)
+    :absent => {
+      if not @has_room() { fail QueueFull { steps: search.steps } }
+      @add(probe, value)
+    }
+  }
+
+  Answer { value: search.value, steps: search.steps + 1 }
+}
+
+// A removal, up to its moves.
+inline fn Table.erase(edit self, probe: Probe<K>) -> Answer<V> {
+  proved require probe == @slots.probe(probe.key)
+  claim has_taken<K, V>(result.steps)
+
+  search = @search(probe)
+  match search.place {
+    :in_slot(slot) => @slots.clear(probe, slot)
+    :in_queue(position) => @queue.remove(position)
+    :absent => return Answer { value: none, steps: search.steps }
+  }
+
+  // Even a queued key's removal can make room, since the chain that displaced it may have left
+  // behind a key that could move out again.
+  @is_retry_due = true
+  @size = @size -% 1
+  Answer { value: search.value, steps: search.steps + 1 }
+}
+
 inline fn Table.add(edit self, probe: Probe<K>, value: V) {
   require @has_room()
   proved require probe == @slots.probe(probe.key) and @value_of(probe.key) is none
+  claim writes() == 1
   claim identical(@value_of(probe.key), some(value)) and @size == old @size + 1
   claim every other: K {
     other == probe.key or identical(@value_of(other), (old self).value_of(other))
@@ -258,14 +279,14 @@ inline fn Table.add(edit self, probe: Probe<K>, value: V) {
 }
 
 // The displaced entry takes the head's place in the queue, so a move never needs more room.
-fn Table.move_head(edit self) {
+inline fn Table.move_head(edit self, probe: Probe<K>) {
   require @queue.has_head()
+  proved require probe == @slots.probe(@queue.head().key)
+  claim Slots.put.calls.size == 1 and writes() == 2
   claim every key: K { identical(@value_of(key), (old self).value_of(key)) }
   claim @queued() <= (old self).queued()
 
-  head = @queue.entries.at(@queue.parked)
-  probe = @slots.probe(head.key)
-  match @slots.put(probe, probe.slot(@queue.next_half()), head.value) {
+  match @slots.put(probe, probe.slot(@queue.next_half()), @queue.head().value) {
     some(displaced) => @queue.replace_head(displaced)
     none => @queue.remove(@queue.parked)
   }

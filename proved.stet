@@ -4,46 +4,59 @@
 // report against the looks and writes that it really makes. They're for one type of key, since the
 // prover can't tell what an unknown hash would call.
 
-import ./cuckoo { Answer, Table }
-import ./queue { Queue }
+import ./cuckoo { QueueFull, Table }
+import ./hashing { Hashed }
 import ./slots { Slots }
+import ./steps { has_taken, looks, writes }
 
-// Whether a search has made this many looks. A lower slot that its tag ruled out has had one too.
-spec fn has_looked(count: Int) -> Bool {
-  Slots.likely_slot.calls.size == 1
-    and every Slots<u64, u64>.likely_slot(_, probe) returned slot {
-      count == Int(slot != probe.lower) + Slots.look.calls.size + Queue.has_key_at.calls.size
-    }
+// A key that carries its own hash, so that the claims cover every way that keys could collide.
+pub data AnyKey { id: u64, bits: u64 }
+
+pub AnyKey is Hashed {
+  fn hash(self, _seed: u64) -> u64 { @bits }
 }
 
-spec fn writes() -> Int {
-  Slots.put.calls.size
-    + Slots.set_value.calls.size
-    + Queue.push.calls.size
-    + Queue.set_value.calls.size
-}
-
-pub fn get_steps(table: Table<u64, u64>, key: u64) -> Int {
-  claim has_looked(result)
+pub fn get_steps(table: Table<AnyKey, u64>, key: AnyKey) -> Int {
+  claim has_taken<AnyKey, u64>(result)
 
   table.get(key).steps
 }
 
-pub fn insert_steps(edit table: Table<u64, u64>, key: u64, value: u64) -> Int {
-  claim has_looked(result - writes())
-
-  answer = table.insert(key, value) catch refusal { return refusal.steps }
-  answer.steps
-}
-
-pub fn remove_steps(edit table: Table<u64, u64>, key: u64) -> Answer<u64> {
-  claim has_looked(result.steps - Int(result.value is not none) - Slots.put.calls.size)
-
-  table.remove(key)
-}
-
-pub fn advance_steps(edit table: Table<u64, u64>) -> Int {
-  claim result == Slots.put.calls.size
+// A move writes to one slot, and to the head's place in the queue.
+pub fn advance_steps(edit table: Table<AnyKey, u64>) -> Int {
+  claim Slots.put.calls.size == result and writes() == 2 * result and looks() == 0
 
   table.advance()
+}
+
+// A change counts what it does before it advances, adds the moves, and does nothing after them.
+pub fn insert_steps(edit table: Table<AnyKey, u64>, key: AnyKey, value: u64) -> Int {
+  claim before Table.advance(_) {
+    last Table<AnyKey, u64>.store returned stored and has_taken<AnyKey, u64>(stored.steps)
+  }
+
+  claim after Table.advance(_) returned _ { looks() + writes() == 0 }
+  claim Table.advance.calls.size == Int(succeeds)
+  claim if fails QueueFull { steps } { has_taken<AnyKey, u64>(steps) }
+  claim if succeeds {
+    last Table<AnyKey, u64>.store returned stored
+      and last Table<AnyKey, u64>.advance returned moves
+      and result == stored.steps + moves
+  }
+
+  table.insert(key, value).steps
+}
+
+pub fn remove_steps(edit table: Table<AnyKey, u64>, key: AnyKey) -> Int {
+  claim before Table.advance(_) {
+    last Table<AnyKey, u64>.erase returned erased and has_taken<AnyKey, u64>(erased.steps)
+  }
+
+  claim after Table.advance(_) returned _ { looks() + writes() == 0 }
+  claim Table.advance.calls.size == 1
+  claim last Table<AnyKey, u64>.erase returned erased
+    and last Table<AnyKey, u64>.advance returned moves
+    and result == erased.steps + moves
+
+  table.remove(key).steps
 }

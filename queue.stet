@@ -30,6 +30,12 @@ pub fn Queue.has_room(self) -> Bool { @entries.size < @entries.capacity() }
 
 pub fn Queue.has_head(self) -> Bool { @parked < @entries.size }
 
+pub inline fn Queue.head(self) -> Entry<K, V> {
+  require @has_head()
+
+  @entries.at(@parked)
+}
+
 // Looks at each entry in turn, up to the key's, and returns its position.
 pub fn Queue.find(self, key: K) -> Size? {
   claim Queue.has_key_at.calls.size == if result is some(at) { at + 1 } else { @entries.size }

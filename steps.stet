@@ -1,0 +1,27 @@
+// What a call has really done so far, for the claims that check its count of steps.
+
+import ./hashing { Hashed }
+import ./queue { Queue }
+import ./slots { Slots }
+
+pub spec fn looks() -> Int { Slots.look.calls.size + Queue.has_key_at.calls.size }
+
+// The changes to a slot or a queued entry.
+pub spec fn writes() -> Int {
+  Slots.put.calls.size
+    + Slots.set_value.calls.size
+    + Slots.clear.calls.size
+    + Queue.push.calls.size
+    + Queue.set_value.calls.size
+    + Queue.replace_head.calls.size
+    + Queue.remove.calls.size
+}
+
+// Whether there has been one search, and its looks and the writes come to this many steps. A lower
+// slot that its tag ruled out has had a look too.
+pub spec fn has_taken<K: Hashed, V: Plain>(steps: Int) -> Bool {
+  Slots.likely_slot.calls.size == 1
+    and every Slots<K, V>.likely_slot(_, probe) returned slot {
+      steps == Int(slot != probe.lower) + looks() + writes()
+    }
+}
