@@ -6,7 +6,8 @@ pub module
 // the next, as in `@channel.hash(@bus.hash(seed))`.
 //
 // Equal keys must have equal hashes, and the work should be the same for every key, since a table
-// doesn't count it in its steps. A poor hash makes a table refuse keys early, but can't lose one.
+// doesn't count it in its steps. A call hashes its own key once, and one more for each move. A poor
+// hash makes a table refuse keys early, but can't lose one.
 pub trait Hashed: Plain + Key { hash(self, seed: u64) -> u64 uses nothing }
 
 // This is SplitMix64. It spreads runs and strides well, but isn't meant to resist an attacker.

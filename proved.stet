@@ -1,8 +1,9 @@
 // This file is only here for its proofs, and the package's users can't import it.
 //
 // A count that was simply too low would meet the ceiling too. So these claims hold each call's
-// report against the looks and writes that it really makes. They're for one type of key, since the
-// prover can't tell what an unknown hash would call.
+// report against the looks and writes that it really makes. They also count its hashes, which no
+// step covers: one for the caller's key, and one for each move. They're for one type of key, since
+// the prover can't tell what an unknown hash would call.
 
 import ./cuckoo { QueueFull, Table }
 import ./hashing { Hashed }
@@ -16,8 +17,10 @@ pub AnyKey is Hashed {
   fn hash(self, _seed: u64) -> u64 { @bits }
 }
 
+spec fn hashes() -> Int { AnyKey.hash.calls.size }
+
 pub fn get_steps(table: Table<AnyKey, u64>, key: AnyKey) -> Int {
-  claim has_taken<AnyKey, u64>(result)
+  claim has_taken<AnyKey, u64>(result) and hashes() == 1
 
   table.get(key).steps
 }
@@ -25,6 +28,7 @@ pub fn get_steps(table: Table<AnyKey, u64>, key: AnyKey) -> Int {
 // A move writes to one slot, and to the head's place in the queue.
 pub fn advance_steps(edit table: Table<AnyKey, u64>) -> Int {
   claim Slots.put.calls.size == result and writes() == 2 * result and looks() == 0
+  claim hashes() == result
 
   table.advance()
 }
@@ -35,9 +39,10 @@ pub fn insert_steps(edit table: Table<AnyKey, u64>, key: AnyKey, value: u64) -> 
     last Table<AnyKey, u64>.store returned stored and has_taken<AnyKey, u64>(stored.steps)
   }
 
-  claim after Table.advance(_) returned _ { looks() + writes() == 0 }
+  claim before Table.advance(_) { hashes() == 1 }
+  claim after Table.advance(_) returned _ { looks() + writes() + hashes() == 0 }
   claim Table.advance.calls.size == Int(succeeds)
-  claim if fails QueueFull { steps } { has_taken<AnyKey, u64>(steps) }
+  claim if fails QueueFull { steps } { has_taken<AnyKey, u64>(steps) and hashes() == 1 }
   claim if succeeds {
     last Table<AnyKey, u64>.store returned stored
       and last Table<AnyKey, u64>.advance returned moves
@@ -52,7 +57,8 @@ pub fn remove_steps(edit table: Table<AnyKey, u64>, key: AnyKey) -> Int {
     last Table<AnyKey, u64>.erase returned erased and has_taken<AnyKey, u64>(erased.steps)
   }
 
-  claim after Table.advance(_) returned _ { looks() + writes() == 0 }
+  claim before Table.advance(_) { hashes() == 1 }
+  claim after Table.advance(_) returned _ { looks() + writes() + hashes() == 0 }
   claim Table.advance.calls.size == 1
   claim last Table<AnyKey, u64>.erase returned erased
     and last Table<AnyKey, u64>.advance returned moves

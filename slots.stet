@@ -57,7 +57,8 @@ pub type Slots<K: Hashed, V: Plain> {
 
   // A slot that isn't empty has an entry, with its own tag, in one of its own two slots.
   claim every slot, tag in @tags {
-    tag == empty_tag or (@cells[slot] is :used(key, _) and @layout.probe(key).admits(slot, tag))
+    tag == empty_tag
+      or (@cells.get(slot) is some(:used(key, _)) and @layout.probe(key).admits(slot, tag))
   }
 
   // No key is in both of its slots.
