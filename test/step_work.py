@@ -1,0 +1,128 @@
+#!/usr/bin/env python3
+"""Checks that a step's work doesn't grow with the table, its queue or the chain under way.
+
+Each kind of call is made on a small table and on a large one, and `stet eval --cost` counts its
+work exactly. The counts have to be equal, apart from the longer search of the longer queue.
+"""
+
+import json
+import subprocess
+import sys
+
+SIZES = (4, 100)
+
+# These use the helpers in cuckoo.tests. Every part of a table grows with n.
+HELPERS = """
+fn unqueued(n: Int) -> Table<Pinned, Int> {
+  limits = Limits { slots: 256 * n, queue_capacity: 2 * n + 2, moves_per_call: 1 }
+  var table = Table<Pinned, Int>.new(limits)
+  _ = lay_chain(edit table, n)
+  crowd(edit table, 110, 2)
+  crowd(edit table, 115, 2)
+  _ = table.remove(pinned(115, 115))
+  table
+}
+fn all_parked(n: Int) -> Table<Pinned, Int> {
+  var table = unqueued(n)
+  for id in 2..n + 2 { enqueue(edit table, pinned(110, 110, id)) }
+  while table.advance() > 0 {}
+  table
+}
+fn busy(n: Int, head: Pinned, moves: Int) -> Table<Pinned, Int> {
+  var table = all_parked(n)
+  enqueue(edit table, head)
+  for id in n + 2..2 * n + 2 { enqueue(edit table, pinned(110, 110, id)) }
+  for _ in 0..moves { _ = table.advance() }
+  table
+}
+fn enqueue(edit table: Table<Pinned, Int>, key: Pinned) {
+  _ = table.store(table.slots.probe(key), 0)
+}
+"""
+
+# n entries are parked, the head is partway along a chain of 2n + 2 moves, and n more are waiting.
+BUSY = "var t = busy(n, pinned(0, 0, 1), n)"
+FULL = BUSY + "; enqueue(edit t, pinned(110, 110, 255))"
+UNQUEUED = "var t = unqueued(n)"
+ALL_PARKED = "var t = all_parked(n)"
+AT_RENEWAL = "var t = busy(max(n, 20), pinned(0, 0, 1), if n < 20 { 32 } else { 128 })"
+REFUSED = "t.insert(pinned(120, 120), 1).steps catch refusal { refusal.steps }"
+
+# Each case has a setup, and a call whose value is its steps. To show that it takes the path that
+# it's named for, it also says whether the size, the queued and the parked entries rise or fall.
+CASES = {
+    "get from the lower slot": (BUSY, "t.get(pinned(n, n)).steps", "..."),
+    "get past another key": (BUSY, "t.get(pinned(n, n - 1)).steps", "..."),
+    "get past an empty slot": (BUSY, "t.get(pinned(115, 115, 1)).steps", "..."),
+    "get a missing key": (BUSY, "t.get(pinned(120, 120)).steps", "..."),
+    "get with an empty queue": (UNQUEUED, "t.get(pinned(120, 120)).steps", "..."),
+    "replace in a slot": (BUSY, "t.insert(pinned(n, n), 1).steps", "..."),
+    "insert into the lower slot": (BUSY, "t.insert(pinned(120, 120), 1).steps", "+.."),
+    "insert into the upper slot": (BUSY, "t.insert(pinned(110, 120), 1).steps", "+.."),
+    "insert into the queue": (BUSY, "t.insert(pinned(110, 110, 255), 1).steps", "++."),
+    "refuse": (FULL, REFUSED, "..."),
+    "remove from a slot": (BUSY, "t.remove(pinned(n, n)).steps", "-.."),
+    "remove a missing key": (BUSY, "t.remove(pinned(120, 120)).steps", "..."),
+    "displace": (BUSY, "t.advance()", "..."),
+    "choose a new landmark": (AT_RENEWAL, "t.advance()", "..."),
+    "end a chain": ("var t = busy(n, pinned(0, 0, 1), 2 * n + 1)", "t.advance()", ".-."),
+    "park": ("var t = busy(n, pinned(110, 110, 255), 5)", "t.advance()", "..+"),
+    "retry": (ALL_PARKED, "t.remove(pinned(n, n)).steps", "-.-"),
+    "advance with all parked": (ALL_PARKED, "t.advance()", "..."),
+    "advance with an empty queue": (UNQUEUED, "t.advance()", "..."),
+    "read the counters": (BUSY, "0 * (t.queued() + t.parked() + Int(t.has_room()))", "..."),
+}
+
+for entry, position in {"first": "0", "second": "1", "head": "n", "waiting": "n + 1"}.items():
+    setup = f"{BUSY}; key = t.queue.entries.at({position}).key"
+    after_removal = "---" if entry in ("first", "second") else "--."
+    CASES[f"get the {entry} entry"] = (setup, "t.get(key).steps", "...")
+    CASES[f"replace the {entry} entry"] = (setup, "t.insert(key, 1).steps", "...")
+    CASES[f"remove the {entry} entry"] = (setup, "t.remove(key).steps", after_removal)
+
+
+def run_cases():
+    """Runs each case at each size, first without its call and then with it."""
+    lines = [
+        f"n = each{SIZES}; {setup}; steps = if each(false, true) {{ {call} }} else {{ 0 }}; "
+        "[steps, t.size, t.queued(), t.parked()]"
+        for setup, call, _ in CASES.values()
+    ]
+    command = ["stet", "eval", "cuckoo.stet", "--cost", "--json"]
+    output = subprocess.check_output(command, input=HELPERS + "\n".join(lines), text=True)
+    return json.loads(output)["lines"][-len(CASES) :]
+
+
+def steps_and_work(name, skipped, called):
+    _, *before = json.loads(skipped["results"][-1])
+    steps, *after = json.loads(called["results"][-1])
+    changes = ["+" if new > old else "-" if new < old else "." for old, new in zip(before, after)]
+    if "".join(changes) != CASES[name][2]:
+        sys.exit(f"{name}: the counters went from {before} to {after}")
+    return steps, called["work"] - skipped["work"]
+
+
+def main():
+    small, large = {}, {}
+    for name, line in zip(CASES, run_cases(), strict=True):
+        runs = line["cases"]
+        if [run["ending"] for run in runs] != ["finished"] * 4:
+            sys.exit(f"{name} didn't run: {line}")
+        small[name] = steps_and_work(name, *runs[:2])
+        large[name] = steps_and_work(name, *runs[2:])
+
+    work_per_look = small["get the second entry"][1] - small["get the first entry"][1]
+    if work_per_look <= 0:
+        sys.exit("a look at the queue took no work, so nothing is being counted")
+
+    problems = []
+    for name in CASES:
+        (small_steps, small_work), (large_steps, large_work) = small[name], large[name]
+        expected = small_work + (large_steps - small_steps) * work_per_look
+        if large_work != expected:
+            problems.append(f"{name}: {large_work} units of work, where its steps allow {expected}")
+    if problems:
+        sys.exit("\n".join(problems))
+
+
+main()
