@@ -1,5 +1,7 @@
 // A ring buffer whose memory is all reserved when it's made. Positions count from its front.
 
+import ./pages
+
 pub type Ring<T: Plain> { cells: List<T?>, front: Size, pub readonly size: Size }
   where front < cells.size and size <= cells.size
   claim every cell, item in @cells {
@@ -11,8 +13,7 @@ pub fn Ring.new(capacity: Size) -> Ring<T> {
   require capacity > 0
   claim result.size == 0 and result.capacity() == capacity
 
-  // Unlike `List.filled`, this writes to every page now.
-  Ring { cells: List.filled_by(capacity, _ => none), front: 0, size: 0 }
+  Ring { cells: pages.filled<T?>(capacity, none), front: 0, size: 0 }
 }
 
 pub fn Ring.capacity(self) -> Size { @cells.size }

@@ -1,6 +1,7 @@
 // The slots, in two halves. Each key has one possible slot in each half.
 
 import ./hashing { Hashed }
+import ./pages
 
 const empty_tag: u8 = 0xff
 
@@ -71,9 +72,7 @@ pub fn Slots.new(count: SlotCount, seed: u64) -> Slots<K, V> {
   claim result.count() == count and result.filled() == 0
   claim every key: K { result.get(key) is none }
 
-  // `List.filled` would leave pages of zeros for the system to supply in the middle of a later
-  // call.
-  cells = List.filled_by(count, _ => Cell<K, V>.unused)
+  cells = pages.filled(count, Cell<K, V>.unused)
   layout = Layout { lower_count: count / 2, upper_count: count - count / 2, seed }
   Slots { cells, tags: List.filled(count, empty_tag), layout }
 }

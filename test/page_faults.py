@@ -1,0 +1,29 @@
+#!/usr/bin/env python3
+"""Checks that calls after startup cause no page faults, in an optimized build."""
+
+import ctypes
+import os
+import subprocess
+import sys
+import tempfile
+
+CASES = ["small-values", "large-slots", "large-queue", "least-limits"]
+PR_SET_THP_DISABLE = 41
+
+if sys.platform != "linux":
+    with open(os.environ["SKIP_FILE"], "w") as reason:
+        reason.write("only Linux's count of page faults is read")
+    sys.exit()
+
+with tempfile.TemporaryDirectory() as folder:
+    program = os.path.join(folder, "page_faults")
+    subprocess.run(["stet", "build", "bench/page_faults.stet", "-o", program], check=True)
+
+    # One huge page would hide hundreds of small ones that startup had missed. The program inherits
+    # this setting.
+    if ctypes.CDLL(None).prctl(PR_SET_THP_DISABLE, 1, 0, 0, 0) != 0:
+        sys.exit("huge pages couldn't be turned off")
+
+    # Each case has its own process, so that it can't be given pages that another has used.
+    codes = [subprocess.run([program, case]).returncode for case in CASES]
+    sys.exit(1 if any(codes) else 0)
