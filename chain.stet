@@ -11,7 +11,7 @@ import ./slots { Half }
 // the chain's length doubles, as in Brent's algorithm. Most loops are caught before this length.
 const first_renewal: u64 = 32
 
-pub type Chain<K: Hashed> { moves: u64, landmark: K? }
+pub type Chain<K: Hashed> { pub readonly moves: u64, pub readonly landmark: K? }
 
 pub fn Chain.new() -> Chain<K> { Chain { moves: 0, landmark: none } }
 
@@ -19,11 +19,22 @@ pub fn Chain.next_half(self) -> Half {
   if @moves % 2 == 0 { :lower } else { :upper }
 }
 
+// Whether the key that's placed after this many moves becomes the landmark.
+pub fn is_renewal(moves: u64) -> Bool {
+  moves == 0 or (moves >= first_renewal and moves.is_power_of_two())
+}
+
 pub fn Chain.record_move(edit self, placed: K) {
-  if @moves == 0 or (@moves >= first_renewal and @moves.is_power_of_two()) { @landmark = placed }
+  if is_renewal(@moves) { @landmark = placed }
 
   // If this wraps, the halves still alternate, and the watch starts afresh.
   @moves = @moves +% 1
+}
+
+pub spec fn Chain.after_move(self, placed: K) -> Chain<K> {
+  var chain = self
+  chain.record_move(placed)
+  chain
 }
 
 // Whether placing this key next would repeat an earlier move.
