@@ -13,7 +13,11 @@ pub module
 
 must not panic
 
+part proofs/progress
+
 import ./hashing { Hashed }
+import ./proofs/ending { each_move_nears_the_end, longest_chain, moves_to_end }
+import ./proofs/walk { Walk }
 import ./queue { Queue }
 import ./slots { Entry, Probe, Slots }
 import ./steps { has_taken, writes }
@@ -94,6 +98,16 @@ pub fn Table.parked(self) -> Size { @queue.parked }
 // The value that `get` finds, for use in claims.
 pub spec fn Table.value_of(self, key: K) -> V? { @slots.get(key) else @queue.get(key) }
 
+// The most moves that can be made before there's nothing left to do, if no key is added or removed
+// meanwhile. It's for use in claims.
+pub spec fn Table.moves_left(self) -> Int {
+  opaque
+
+  claim 0 <= result <= @queue.chain.moves + 2 * @queued() * (12 * @limits.slots + 32)
+
+  moves_needed(@slots, @queue, @is_retry_due)
+}
+
 // Finds a key's value, wherever its entry is. It makes no moves.
 pub inline fn Table.get(self, key: K) -> Answer<V> {
   claim identical(result.value, @value_of(key))
@@ -156,6 +170,7 @@ pub inline fn Table.advance(edit self) -> Int {
   claim every key: K { identical(@value_of(key), (old self).value_of(key)) }
   claim @size == old @size and @queued() <= (old self).queued()
   claim if result < @limits.moves_per_call { @parked() == @queued() and not @is_retry_due }
+  claim @moves_left() + result <= (old self).moves_left()
   claim 0 <= result <= @limits.moves_per_call
   claim terminates
   claim never allocates
@@ -171,10 +186,13 @@ fn Table.make_moves(edit self) -> Size {
   claim every key: K { identical(@value_of(key), (old self).value_of(key)) }
   claim @size == old @size and @queued() <= (old self).queued()
   claim if result < @limits.moves_per_call { @parked() == @queued() and not @is_retry_due }
+  claim @moves_left() + result <= (old self).moves_left()
   claim result <= @limits.moves_per_call
 
   var moves: Size = 0
   while moves < @limits.moves_per_call {
+    invariant @moves_left() + moves <= (old self).moves_left()
+
     // A retry waits for the other entries, so that steady removals can't starve them.
     if not @queue.has_head() and replace(edit @is_retry_due, false) { @queue.unpark() }
     if not @queue.has_head() { break }
@@ -285,7 +303,10 @@ inline fn Table.move_head(edit self, probe: Probe<K>) {
   claim Slots.put.calls.size == 1 and writes() == 2
   claim every key: K { identical(@value_of(key), (old self).value_of(key)) }
   claim @queued() <= (old self).queued()
+  claim @moves_left() < (old self).moves_left()
 
+  spec walk = walk_of(@slots, @queue)
+  proof if not walk.is_ending() { each_move_nears_the_end(walk) }
   match @slots.put(probe, probe.slot(@queue.next_half()), @queue.head().value) {
     some(displaced) => @queue.replace_head(displaced)
     none => @queue.remove(@queue.parked)

@@ -66,3 +66,15 @@ pub fn remove_steps(edit table: Table<AnyKey, u64>, key: AnyKey) -> Int {
 
   table.remove(key).steps
 }
+
+// Advancing comes to an end, and then no entry is waiting behind another's chain.
+pub fn settle(edit table: Table<AnyKey, u64>) {
+  claim terminates
+  claim table.parked() == table.queued()
+
+  loop {
+    decreases table.moves_left()
+
+    if table.advance() == 0 { return }
+  }
+}

@@ -11,8 +11,11 @@ pub type Queue<K: Hashed, V: Plain> {
   pub readonly entries: Ring<Entry<K, V>>,
   // The number of parked entries, and so the head's position.
   pub readonly parked: Size,
-  chain: Chain<K>,
+  pub readonly chain: Chain<K>,
 } where parked <= entries.size
+  // No entry inherits another's chain.
+  claim @parked < @entries.size or @chain.moves == 0
+
   // No key is queued twice.
   claim every i in 0..@entries.size {
     every j in 0..@entries.size { i == j or @entries.at(i).key != @entries.at(j).key }
@@ -100,6 +103,13 @@ pub fn Queue.replace_head(edit self, displaced: Entry<K, V>) {
     other == placed or other == displaced.key or identical(@get(other), (old self).get(other))
   }
 
+  spec next = (old @chain).after_move(placed)
+  claim if next.would_repeat(displaced.key) {
+    @parked == old @parked + 1 and @chain.moves == 0
+  } else {
+    @parked == old @parked and identical(@chain, next) and identical(@head(), displaced)
+  }
+
   @chain.record_move(@entries.at(@parked).key)
   @entries.set(@parked, displaced)
   if @chain.would_repeat(displaced.key) {
@@ -111,7 +121,7 @@ pub fn Queue.replace_head(edit self, displaced: Entry<K, V>) {
 // Gives every parked entry another try.
 pub fn Queue.unpark(edit self) {
   require not @has_head()
-  claim identical(@entries, old @entries)
+  claim identical(@entries, old @entries) and @parked == 0 and @chain.moves == 0
   claim every key: K { identical(@get(key), (old self).get(key)) }
 
   @parked = 0
@@ -126,6 +136,8 @@ pub fn Queue.remove(edit self, position: Size) {
   claim every other: K {
     other == key or identical(@get(other), (old self).get(other))
   }
+
+  claim if position == old @parked { @parked == old @parked and @chain.moves == 0 }
 
   if position > @parked {
     @entries.set(position, @entries.at(@entries.size - 1))

@@ -2,6 +2,7 @@
 
 import ./hashing { Hashed }
 import ./pages
+import ./proofs/walk { is_arranged }
 
 const empty_tag: u8 = 0xff
 
@@ -92,6 +93,21 @@ pub spec fn Slots.get(self, key: K) -> V? { @get_in(key, :lower) else @get_in(ke
 
 pub spec fn Slots.filled(self) -> Int { @tags.count(tag => tag != empty_tag) }
 
+// The key in each slot.
+pub spec fn Slots.seats(self) -> List<Probe<K>?> {
+  opaque
+
+  claim result.size == @count() and is_arranged(result)
+  claim every slot in 0..@count() { identical(result[slot], @seat(slot)) }
+
+  range_list(0, @count()).map(slot => @seat(slot))
+}
+
+spec fn Slots.seat(self, slot: Int) -> Probe<K>? {
+  if @tags.get(slot) == empty_tag { return none }
+  if @cells.get(slot) is some(:used(key, _)) { @probe(key) } else { none }
+}
+
 // Whether the probe was made for these slots, and the slot is one of its two.
 spec fn Slots.matches(self, probe: Probe<K>, slot: Size) -> Bool {
   probe == @probe(probe.key) and (slot == probe.lower or slot == probe.upper)
@@ -134,6 +150,13 @@ pub inline fn Slots.put(edit self, probe: Probe<K>, slot: Size, value: V) -> Ent
 
   claim every other: K {
     other == probe.key or result?.key == other or identical(@get(other), (old self).get(other))
+  }
+
+  claim identical(@seats(), (old self).seats().with_item_at(slot, some(probe)))
+  claim if result is some(displaced) {
+    identical((old self).seats()[slot], some(@probe(displaced.key)))
+  } else {
+    (old self).seats()[slot] is none
   }
 
   // A move would otherwise wait for the tag before it asked for the cell.
