@@ -17,6 +17,9 @@ part proofs/progress
 
 import ./hashing { Hashed }
 import ./proofs/ending { each_move_nears_the_end, longest_chain, moves_to_end }
+import ./proofs/jams {
+  ends_jammed, filling_keeps_chain, filling_keeps_jams, is_jammed, is_unbroken, move_keeps_jams,
+}
 import ./proofs/walk { Walk }
 import ./queue { Queue }
 import ./slots { Entry, Probe, Slots }
@@ -67,6 +70,9 @@ pub unique type Table<K: Hashed, V: Plain> {
   // No key is both in a slot and in the queue.
   claim every key: K { @slots.get(key) is none or @queue.get(key) is none }
 
+  // No entry stays parked when there may be room for it.
+  claim @is_retry_due or is_rightly_parked(@slots, @queue)
+
 // Reserves all the memory that the table will ever use. This is the one call with no ceiling, so
 // make it at startup. The seed chooses the keys' slots, and the same seed repeats a run exactly.
 pub fn Table.new(limits: Limits, seed: u64 = 0) -> Table<K, V> {
@@ -101,8 +107,6 @@ pub spec fn Table.value_of(self, key: K) -> V? { @slots.get(key) else @queue.get
 // The most moves that can be made before there's nothing left to do, if no key is added or removed
 // meanwhile. It's for use in claims.
 pub spec fn Table.moves_left(self) -> Int {
-  opaque
-
   claim 0 <= result <= @queue.chain.moves + 2 * @queued() * (12 * @limits.slots + 32)
 
   moves_needed(@slots, @queue, @is_retry_due)
@@ -289,6 +293,7 @@ inline fn Table.add(edit self, probe: Probe<K>, value: V) {
   slot = if @slots.is_free(probe.lower) { probe.lower } else { probe.upper }
   if @slots.is_free(slot) {
     _ = @slots.put(probe, slot, value)
+    proof filling_keeps_parking(old @slots, @queue, @slots, probe, slot)
   } else {
     @queue.push(Entry { key: probe.key, value })
   }
@@ -305,10 +310,10 @@ inline fn Table.move_head(edit self, probe: Probe<K>) {
   claim @queued() <= (old self).queued()
   claim @moves_left() < (old self).moves_left()
 
-  spec walk = walk_of(@slots, @queue)
-  proof if not walk.is_ending() { each_move_nears_the_end(walk) }
   match @slots.put(probe, probe.slot(@queue.next_half()), @queue.head().value) {
     some(displaced) => @queue.replace_head(displaced)
     none => @queue.remove(@queue.parked)
   }
+
+  proof move_makes_progress(old @slots, old @queue, @slots, @queue)
 }

@@ -64,10 +64,22 @@ pub fn Queue.has_key_at(self, position: Size, key: K) -> Bool {
 
 pub spec fn Queue.get(self, key: K) -> V? { @entries.at(try @find(key)).value }
 
+pub spec fn Queue.is_parked(self, key: K) -> Bool {
+  any position in 0..@parked { @entries.at(position).key == key }
+}
+
+// Whether the same keys are parked as before, and any chain is where it was.
+spec fn Queue.continues(self, before: Queue<K, V>) -> Bool {
+  @parked == before.parked
+    and identical(@chain, before.chain)
+    and (not before.has_head() or (@has_head() and @head().key == before.head().key))
+    and every key: K { @is_parked(key) == before.is_parked(key) }
+}
+
 pub fn Queue.push(edit self, entry: Entry<K, V>) {
   require @has_room()
   proved require @get(entry.key) is none
-  claim @entries.size == old @entries.size + 1
+  claim @entries.size == old @entries.size + 1 and @continues(old self)
   claim identical(@get(entry.key), some(entry.value))
   claim every other: K {
     other == entry.key or identical(@get(other), (old self).get(other))
@@ -79,7 +91,7 @@ pub fn Queue.push(edit self, entry: Entry<K, V>) {
 pub fn Queue.set_value(edit self, position: Size, value: V) {
   require position < @entries.size
   spec key = (old @entries).at(position).key
-  claim @entries.size == old @entries.size
+  claim @entries.size == old @entries.size and @continues(old self)
   claim identical(@get(key), some(value))
   claim every other: K {
     other == key or identical(@get(other), (old self).get(other))
@@ -110,6 +122,11 @@ pub fn Queue.replace_head(edit self, displaced: Entry<K, V>) {
     @parked == old @parked and identical(@chain, next) and identical(@head(), displaced)
   }
 
+  claim every key: K {
+    @is_parked(key)
+      == ((old self).is_parked(key) or (@parked > old @parked and key == displaced.key))
+  }
+
   @chain.record_move(@entries.at(@parked).key)
   @entries.set(@parked, displaced)
   if @chain.would_repeat(displaced.key) {
@@ -138,6 +155,9 @@ pub fn Queue.remove(edit self, position: Size) {
   }
 
   claim if position == old @parked { @parked == old @parked and @chain.moves == 0 }
+  claim every other: K {
+    if @is_parked(other) { (old self).is_parked(other) }
+  }
 
   if position > @parked {
     @entries.set(position, @entries.at(@entries.size - 1))

@@ -2,7 +2,7 @@
 
 import ./hashing { Hashed }
 import ./pages
-import ./proofs/walk { is_arranged }
+import ./proofs/walk { holds, is_arranged }
 
 const empty_tag: u8 = 0xff
 
@@ -80,6 +80,9 @@ pub fn Slots.new(count: SlotCount, seed: u64) -> Slots<K, V> {
 
 pub spec fn Slots.count(self) -> Int { @tags.size }
 
+// Whether every key has the same two slots in both.
+pub spec fn Slots.has_layout_of(self, other: Slots<K, V>) -> Bool { @layout == other.layout }
+
 pub inline fn Slots.probe(self, key: K) -> Probe<K> {
   // A key has one slot in each half, so its two slots are never the same.
   claim result.key == key and result.lower < @count() / 2 <= result.upper < @count()
@@ -99,6 +102,7 @@ pub spec fn Slots.seats(self) -> List<Probe<K>?> {
 
   claim result.size == @count() and is_arranged(result)
   claim every slot in 0..@count() { identical(result[slot], @seat(slot)) }
+  claim every key: K { holds(result, key) == (@get(key) is not none) }
 
   range_list(0, @count()).map(slot => @seat(slot))
 }
@@ -175,6 +179,7 @@ inline fn Slots.occupant(self, slot: Size) -> Entry<K, V>? {
 pub inline fn Slots.set_value(edit self, probe: Probe<K>, slot: Size, value: V) {
   proved require @matches(probe, slot) and @look(probe, slot) is not none
   claim identical(@get(probe.key), some(value)) and @filled() == (old self).filled()
+  claim identical(@seats(), (old self).seats())
   claim every other: K {
     other == probe.key or identical(@get(other), (old self).get(other))
   }

@@ -24,6 +24,10 @@ pub spec fn is_arranged<K: Hashed>(seats: [Probe<K>?]) -> Bool {
   }
 }
 
+pub spec fn holds<K: Hashed>(seats: [Probe<K>?], key: K) -> Bool {
+  any slot in 0..seats.size { seats[slot] is some(probe) and probe.key == key }
+}
+
 // Where a slot's occupant would go if it were displaced.
 pub spec fn exit<K: Hashed>(seats: [Probe<K>?], slot: Int) -> Int? {
   probe = try (seats.get(slot) else none)
