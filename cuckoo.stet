@@ -16,6 +16,7 @@ must not panic
 part proofs/progress
 
 import ./hashing { Hashed }
+import ./proofs/best { Placement, is_plan, is_seated_or_jammed, no_plan_is_better }
 import ./proofs/ending { each_move_nears_the_end, longest_chain, moves_to_end }
 import ./proofs/jams {
   ends_jammed, filling_keeps_chain, filling_keeps_jams, is_jammed, is_unbroken, move_keeps_jams,
@@ -112,6 +113,16 @@ pub spec fn Table.moves_left(self) -> Int {
   moves_needed(@slots, @queue, @is_retry_due)
 }
 
+// Whether no arrangement of the table's keys would give more of them a slot. It's for use in
+// claims.
+pub spec fn Table.is_best_arranged(self) -> Bool {
+  opaque
+
+  every plan: List<Placement<K>> {
+    if @could_follow(plan) { plan.size <= @size - @queued() }
+  }
+}
+
 // Finds a key's value, wherever its entry is. It makes no moves.
 pub inline fn Table.get(self, key: K) -> Answer<V> {
   claim identical(result.value, @value_of(key))
@@ -174,6 +185,10 @@ pub inline fn Table.advance(edit self) -> Int {
   claim every key: K { identical(@value_of(key), (old self).value_of(key)) }
   claim @size == old @size and @queued() <= (old self).queued()
   claim if result < @limits.moves_per_call { @parked() == @queued() and not @is_retry_due }
+  claim if result < @limits.moves_per_call { @is_best_arranged() } by {
+    settled_table_is_best(self)
+  }
+
   claim @moves_left() + result <= (old self).moves_left()
   claim 0 <= result <= @limits.moves_per_call
   claim terminates

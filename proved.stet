@@ -67,10 +67,11 @@ pub fn remove_steps(edit table: Table<AnyKey, u64>, key: AnyKey) -> Int {
   table.remove(key).steps
 }
 
-// Advancing comes to an end, and then no entry is waiting behind another's chain.
+// Advancing comes to an end. No entry is then waiting behind another's chain, and none is parked
+// that there's room for.
 pub fn settle(edit table: Table<AnyKey, u64>) {
   claim terminates
-  claim table.parked() == table.queued()
+  claim table.parked() == table.queued() and table.is_best_arranged()
 
   loop {
     decreases table.moves_left()

@@ -101,6 +101,7 @@ pub spec fn Slots.seats(self) -> List<Probe<K>?> {
   opaque
 
   claim result.size == @count() and is_arranged(result)
+  claim result.count(seat => seat is not none) == @filled()
   claim every slot in 0..@count() { identical(result[slot], @seat(slot)) }
   claim every key: K { holds(result, key) == (@get(key) is not none) }
 

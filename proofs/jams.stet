@@ -28,6 +28,14 @@ pub spec fn is_jammed<K: Hashed>(seats: [Probe<K>?], slot: Int) -> Bool {
   any region: Region { region.has(slot) and is_jam(seats, region) }
 }
 
+pub proof fn jam_is_closed<K: Hashed>(seats: [Probe<K>?]) {
+  claim every slot: Int {
+    if is_jammed(seats, slot) { exit(seats, slot) is some(next) and is_jammed(seats, next) }
+  }
+
+  unfold is_jammed
+}
+
 // Whether the chain can't leave a region, even if it has empty slots.
 spec fn confines<K: Hashed>(walk: Walk<K>, region: Region) -> Bool {
   region.has(walk.from()) and region.has(walk.to()) and every slot: Int {

@@ -113,3 +113,24 @@ proof fn filling_keeps_parking<K: Hashed, V: Plain>(
   filling_keeps_jams(slots.seats(), slot, probe)
   if queue.has_head() { filling_keeps_chain(walk_of(slots, queue), slot, probe) }
 }
+
+// Whether the keys that a plan places are all in the table, and it has their slots right.
+spec fn Table.could_follow(self, plan: [Placement<K>]) -> Bool {
+  is_plan(plan) and every each in plan {
+    @value_of(each.probe.key) is not none and each.probe == @slots.probe(each.probe.key)
+  }
+}
+
+proof fn settled_table_is_best<K: Hashed, V: Plain>(table: Table<K, V>) {
+  require not table.queue.has_head() and not table.is_retry_due
+  claim table.is_best_arranged()
+
+  unfold Table.is_best_arranged
+  prove every plan: List<Placement<K>> {
+    if table.could_follow(plan) { plan.size <= table.size - table.queued() }
+  } by {
+    unfold is_rightly_parked
+    prove every each in plan { is_seated_or_jammed(table.slots.seats(), each.probe) }
+    no_plan_is_better(table.slots.seats(), plan)
+  }
+}
