@@ -250,6 +250,10 @@ inline fn Table.search(self, probe: Probe<K>) -> Search<V> {
 
 // This is apart from `search` so that its loop isn't inlined.
 fn Table.search_queue(self, key: K) -> Search<V> {
+  // An importer's `must not panic` needs these for the guards of the callers.
+  claim result.place is not :in_slot(_) and 2 <= result.steps <= 2 + @queued()
+  claim if result.place is :in_queue(position) { position < @queued() }
+
   if @queue.find(key) is some(position) {
     value = @queue.entries.at(position).value
     return Search { place: :in_queue(position), value, steps: 2 + position + 1 }

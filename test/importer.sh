@@ -1,0 +1,36 @@
+#!/bin/sh
+# A program that says `must not panic` has to prove the package's guards again, for its own types
+# and without most of the package's claims. So a change can pass here and still be refused there.
+set -e
+
+package=$PWD
+program=$(mktemp -d)
+trap 'rm -rf "$program"' EXIT
+cd "$program"
+stet new . tool empty
+stet add "$package" flight/cuckoo
+rm -f src/*.tests
+
+cat > src/main.stet <<'END'
+must not panic
+
+import flight/cuckoo { Limits, Table }
+import flight/cuckoo/hashing { Hashed }
+
+data Sensor { bus: u8, channel: u16 }
+
+Sensor is Hashed {
+  fn hash(self, seed: u64) -> u64 { @channel.hash(@bus.hash(seed)) }
+}
+
+fn main() -> u8 {
+  var readings = Table<Sensor, F32>.new(Limits { slots: 30 })
+  sensor = Sensor { bus: 1, channel: 7 }
+  _ = readings.insert(sensor, 20.5) catch _ { return 1 }
+  _ = readings.advance()
+  if readings.get(sensor).value == 20.5 and readings.remove(sensor).value == 20.5 { 0 } else { 1 }
+}
+END
+
+stet prove
+stet run src/main.stet
