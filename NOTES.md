@@ -8,14 +8,18 @@
   never refused.
 
 ## Rules that must always hold
-1. No call takes more steps than the table declares, and each call says how many it took.
+1. No call takes more steps than the table declares, and each call says how many it took. A step's
+   work doesn't grow with the table or the queue, and a call hashes only its own key and each key
+   that it moves, once each time.
 2. A key that was accepted is found, with its latest value, until I remove it, even while it's being
    displaced or is parked.
 3. A key that I removed, or never inserted, isn't found.
 4. A new key is refused exactly when the queue is full, and a refusal changes nothing.
-5. After startup, no call allocates or frees memory, or panics.
+5. After startup, no call allocates or frees memory, panics, or causes a page fault in the table's
+   memory.
 6. An endless chain of moves is parked, so it can't block the other entries for good. If a removal
    makes room for a parked entry, later moves give it a slot.
+7. A key has one slot in each half of the table.
 
 ## Other rules
 - Parked entries count toward the queue's capacity.

@@ -33,9 +33,11 @@ fn main() {
 
 `get`, `insert` and `remove` return an `Answer`, with the `value` that the key had before the call, if any, and the `steps` taken. A refusal has its `steps` too. `limits.max_steps()` is the ceiling for every call, and `limits.max_lookup_steps()` is the one for `get`. `size`, `has_room()`, `queued()` and `parked()` only read counters, and take no steps.
 
-A **step** is a look at one slot or queued entry, the storing or removal of your entry, or one move. Each is a fixed amount of work, so measure its worst time on your own hardware.
+A **step** is a look at one slot or queued entry, the storing or removal of your entry, or one move. Each is a fixed amount of work, so measure its worst time on your own hardware. Besides its steps, a call hashes its own key once. Each move includes one more hash.
 
 A **value** is any type that owns no memory. A **key** is an integer, or such a type with a line for `hashing.Hashed`. demo/main.stet has one, in a control loop with a budget of steps. The built-in hash isn't meant to resist an attacker, who could cause refusals, but not a slow call or a lost key.
+
+**Page faults.** `new` writes to every page of the table, whatever the size of a value. It can't do that for your program's code or stack, where a large value is copied. So make each kind of call once at startup, and lock the program's memory if the system can swap.
 
 **After a refusal,** call `advance()` before you try again, since a refused call makes no moves. If that returns 0, the queue is full of parked entries, and only a removal can make room.
 
@@ -63,17 +65,27 @@ bench/tracks.stet times a control loop, whose cycle has 60 hits, 10 misses, 10 r
 A large table spends most of its time waiting for memory. Each call fetches both of its key's slots at once, which shortens the slowest calls, but makes a miss cost nearly as much as a hit.
 
 ## What's proved
-These hold for all limits and seeds, however poor the hash is.
-- No call reports more steps than its ceiling, and every call ends. For u64 keys and values, the report is also proved to match the key searches and the writes that the call makes.
+These hold for all limits and seeds, however poor the hash is, as long as it returns.
+- No call reports more steps than its ceiling, and every call ends.
 - An accepted key is found, with its latest value, until it's removed, whatever moves are made meanwhile. No other key is found, and `size` counts the keys.
 - An insertion is refused exactly when its key is new and the queue is full, and it then changes nothing.
-- No call panics, unless your own hash does. `new` can still run out of memory.
+- Each key has one slot in each half of the table, and those never change.
+- Moves make progress. If no key is added or removed meanwhile, repeating `advance()` comes to return 0, because every chain finds a slot or is parked. That takes at most 2 × `queued()` × (12 × `slots` + 32) moves, plus as many as the chain under way has already made. Most chains take only a few.
+- Once `advance()` returns 0, every queued entry is parked, and no arrangement of the keys would give more of them a slot. So if a removal makes room for a parked entry, advancing gets one out of the queue.
+- No call panics. `new` can still run out of memory, and your own hash can panic.
+
+Two more are proved in proved.stet, for u64 values and one type of key, whose hash can be any number.
+- A call's steps match the looks and writes that it makes, where a move is one write to a slot and one to the queue. steps.stet lists the functions that count as those, so a new one has to be added there.
+- `get` runs the hash once, and `advance` once for each move. `insert` and `remove` run it once, and again for each move.
 
 The compiler also checks that `get`, `insert`, `remove` and `advance` never allocate or free memory, though that doesn't cover a hash of your own. Limits are checked where they're made, at run time if need be: at least 2 slots, 1 place in the queue and 1 move.
 
-## What's only tested
-- Moves make progress, endless chains are parked, and parked entries are tried again after a removal. Once `advance()` returns 0, the queue holds no more keys than the best arrangement of the slots would leave over.
-- Every answer, step count and refusal is the same as that of a plain table, in tests/plain.tests.
-- The hash spreads keys well enough for a million of them to be inserted and replaced in three million slots with no refusal.
+The proofs about moves are in proofs/. Start with walk.stet, which is the model that the others use.
 
-That a step has no loop in it, and that calls after startup cause no page faults in the table's memory, were checked by hand.
+## What's only tested
+- A step's work doesn't grow with the table, the queue or the chain. test/step_work.py counts the work of each kind of call at two sizes. It uses Stet's count of work, and not the machine's instructions or time.
+- Calls after startup cause no page faults in the table's memory. test/page_faults.py counts them on Linux, in an optimized build, for values of 8 bytes to 32 KB.
+- Waiting entries still get their slots while other keys keep being added and removed. No bound is proved for that, since each change can lengthen the chain under way.
+- Every answer, step count and refusal is the same as that of a plain table, in tests/plain.tests. That covers the order in which entries are worked on.
+- The hash spreads keys well enough for a million of them to be inserted and replaced in three million slots with no refusal.
+- A program that says `must not panic` can import the package, and use its own type of key (test/importer.sh).

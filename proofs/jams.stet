@@ -92,7 +92,8 @@ pub spec fn is_unbroken<K: Hashed>(walk: Walk<K>) -> Bool {
   walk.chain.moves == 0 or any region: Region { has_visited(walk, region) }
 }
 
-spec fn has_kept_jams<K: Hashed>(walk: Walk<K>, slot: Int) -> Bool {
+// Whether a slot is jammed after the next move, or will be when the chain ends.
+spec fn stays_jammed<K: Hashed>(walk: Walk<K>, slot: Int) -> Bool {
   if walk.is_ending() {
     is_jammed(walk.moved().seats, slot)
   } else {
@@ -104,10 +105,10 @@ pub proof fn move_keeps_jams<K: Hashed>(walk: Walk<K>) {
   require walk.is_valid() and is_unbroken(walk) and not holds(walk.seats, walk.head.key)
   require not walk.parks() or not holds(walk.moved().seats, walk.moved().head.key)
   claim every slot: Int {
-    if ends_jammed(walk, slot) { has_kept_jams(walk, slot) }
+    if ends_jammed(walk, slot) { stays_jammed(walk, slot) }
   }
 
-  claim has_followed(walk)
+  claim parks_rightly(walk)
 
   unfold is_unbroken(walk)
   if walk.chain.moves == 0 {
@@ -115,8 +116,8 @@ pub proof fn move_keeps_jams<K: Hashed>(walk: Walk<K>) {
   } else {
     prove every visited: Region {
       if has_visited(walk, visited) {
-        has_followed(walk) and every slot: Int {
-          if ends_jammed(walk, slot) { has_kept_jams(walk, slot) }
+        parks_rightly(walk) and every slot: Int {
+          if ends_jammed(walk, slot) { stays_jammed(walk, slot) }
         }
       }
     } by {
@@ -125,7 +126,8 @@ pub proof fn move_keeps_jams<K: Hashed>(walk: Walk<K>) {
   }
 }
 
-spec fn has_followed<K: Hashed>(walk: Walk<K>) -> Bool {
+// Whether the next move parks a key only if its slots are jammed, and leaves the chain unbroken.
+spec fn parks_rightly<K: Hashed>(walk: Walk<K>) -> Bool {
   next = walk.moved()
   if walk.parks() {
     is_jammed(next.seats, next.head.lower) and is_jammed(next.seats, next.head.upper)
@@ -139,10 +141,10 @@ proof fn move_from_region<K: Hashed>(walk: Walk<K>, visited: Region) {
   require walk.chain.moves == 0 or has_visited(walk, visited)
   require not walk.parks() or not holds(walk.moved().seats, walk.moved().head.key)
   claim every slot: Int {
-    if ends_jammed(walk, slot) { has_kept_jams(walk, slot) }
+    if ends_jammed(walk, slot) { stays_jammed(walk, slot) }
   }
 
-  claim has_followed(walk)
+  claim parks_rightly(walk)
 
   next = walk.moved()
   now_visited = (if is_renewal(walk.chain.moves) { Region() } else { visited }).with_key(walk.to())
@@ -154,7 +156,7 @@ proof fn move_from_region<K: Hashed>(walk: Walk<K>, visited: Region) {
 
   unfold is_unbroken(next)
   prove every slot: Int {
-    if ends_jammed(walk, slot) { has_kept_jams(walk, slot) }
+    if ends_jammed(walk, slot) { stays_jammed(walk, slot) }
   } by {
     slot_stays_jammed(walk, slot)
     if walk.parks() { loop_closes_jam(next, now_visited, slot) }

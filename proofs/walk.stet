@@ -1,4 +1,9 @@
 // One chain of moves, as the proofs see it: only the keys, and where they are.
+//
+// - ending.stet shows that every chain ends.
+// - jams.stet shows that a key is only parked while no moves could make room for it.
+// - best.stet shows that the keys which then have slots are as many as could.
+// - progress.stet ties those to the real table.
 
 import ../chain { Chain }
 import ../hashing { Hashed }
