@@ -8,7 +8,7 @@
 import ./cuckoo { QueueFull, Table }
 import ./hashing { Hashed }
 import ./slots { Slots }
-import ./steps { has_taken, looks, writes }
+import ./steps { has_done_nothing, has_taken, looks, writes }
 
 // A key that carries its own hash, so that the claims cover every way that keys could collide.
 pub data AnyKey { id: u64, bits: u64 }
@@ -40,7 +40,7 @@ pub fn insert_steps(edit table: Table<AnyKey, u64>, key: AnyKey, value: u64) -> 
   }
 
   claim before Table.advance(_) { hashes() == 1 }
-  claim after Table.advance(_) returned _ { looks() + writes() + hashes() == 0 }
+  claim after Table.advance(_) returned _ { has_done_nothing() and AnyKey.hash never called }
   claim Table.advance.calls.size == Int(succeeds)
   claim if fails QueueFull { steps } { has_taken<AnyKey, u64>(steps) and hashes() == 1 }
   claim if succeeds {
@@ -58,7 +58,7 @@ pub fn remove_steps(edit table: Table<AnyKey, u64>, key: AnyKey) -> Int {
   }
 
   claim before Table.advance(_) { hashes() == 1 }
-  claim after Table.advance(_) returned _ { looks() + writes() + hashes() == 0 }
+  claim after Table.advance(_) returned _ { has_done_nothing() and AnyKey.hash never called }
   claim Table.advance.calls.size == 1
   claim last Table<AnyKey, u64>.erase returned erased
     and last Table<AnyKey, u64>.advance returned moves

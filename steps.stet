@@ -17,6 +17,19 @@ pub spec fn writes() -> Int {
     + Queue.remove.calls.size
 }
 
+// This is `looks() + writes() == 0`, in a form that's far quicker to prove after a loop.
+pub spec fn has_done_nothing() -> Bool {
+  Slots.look never called
+    and Queue.has_key_at never called
+    and Slots.put never called
+    and Slots.set_value never called
+    and Slots.clear never called
+    and Queue.push never called
+    and Queue.set_value never called
+    and Queue.replace_head never called
+    and Queue.remove never called
+}
+
 // Whether there has been one search, and its looks and the writes come to this many steps. A lower
 // slot that its tag ruled out has had a look too.
 pub spec fn has_taken<K: Hashed, V: Plain>(steps: Int) -> Bool {
