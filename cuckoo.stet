@@ -232,6 +232,14 @@ type Search<V: Plain> { place: Place, value: V?, steps: Int }
 // branches that nearly always go the same way for a key that's there, or for one that isn't.
 inline fn Table.search(self, probe: Probe<K>) -> Search<V> {
   proved require probe == @slots.probe(probe.key)
+  claim identical(result.value, @value_of(probe.key)) and 1 <= result.steps <= 2 + @queued()
+  claim match result.place {
+    :in_slot(slot) =>
+      (slot == probe.lower or slot == probe.upper) and @slots.look(probe, slot) is not none
+    :in_queue(position) => position < @queued() and @queue.entries.at(position).key == probe.key
+    :absent => result.value is none
+  }
+
   claim has_taken<K, V>(result.steps)
 
   slot = @slots.likely_slot(probe)
@@ -265,8 +273,22 @@ fn Table.search_queue(self, key: K) -> Search<V> {
 // An insertion, up to its moves.
 inline fn Table.store(edit self, probe: Probe<K>, value: V) -> Answer<V> fails QueueFull {
   proved require probe == @slots.probe(probe.key)
+  spec previous = (old self).value_of(probe.key)
+
+  claim fails == (previous is none and not (old self).has_room())
+  claim if fails { identical(self, old self) }
+  claim if succeeds {
+    identical(@value_of(probe.key), some(value)) and identical(result.value, previous)
+  }
+
+  claim if succeeds { @size == old @size + Int(previous is none) }
+  claim every other: K {
+    other == probe.key or identical(@value_of(other), (old self).value_of(other))
+  }
+
+  claim if succeeds { 1 <= result.steps <= 3 + @limits.queue_capacity }
   claim if succeeds { has_taken<K, V>(result.steps) }
-  claim if fails QueueFull { steps } { has_taken<K, V>(steps) }
+  claim if fails QueueFull { steps } { 1 <= steps <= 2 + @queued() and has_taken<K, V>(steps) }
 
   search = @search(probe)
   match search.place {
@@ -284,6 +306,13 @@ inline fn Table.store(edit self, probe: Probe<K>, value: V) -> Answer<V> fails Q
 // A removal, up to its moves.
 inline fn Table.erase(edit self, probe: Probe<K>) -> Answer<V> {
   proved require probe == @slots.probe(probe.key)
+  claim @value_of(probe.key) is none and identical(result.value, (old self).value_of(probe.key))
+  claim @size == old @size - Int(result.value is not none)
+  claim every other: K {
+    other == probe.key or identical(@value_of(other), (old self).value_of(other))
+  }
+
+  claim 1 <= result.steps <= 3 + @limits.queue_capacity
   claim has_taken<K, V>(result.steps)
 
   search = @search(probe)
