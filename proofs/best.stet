@@ -36,14 +36,14 @@ pub proof fn no_plan_is_better<K: Hashed>(seats: [Probe<K>?], plan: [Placement<K
   claim plan.size <= seats.count(seat => seat is not none)
 
   full = range_list(0, seats.size).filter(slot => seats[slot] is not none)
-  jam_is_closed(seats)
   prove every slot in 0..seats.size { seats[slot] is none or full.has(slot) } by {
     prove range_list(0, seats.size)[slot] == slot
   }
 
   prove every each in plan { seats.get(counterpart(seats, each)) is some(some(_)) }
-  prove every each in plan { full.has(counterpart(seats, each)) }
+
+  // Two placements can't share a counterpart, since a jam's occupants have no slot outside it.
+  jam_is_closed(seats)
   prove plan.all_distinct(each => counterpart(seats, each))
   pigeonhole(plan, each => counterpart(seats, each), full)
-  prove full.size == seats.count(seat => seat is not none)
 }

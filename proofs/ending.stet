@@ -29,10 +29,10 @@ pub proof fn each_move_nears_the_end<K: Hashed>(walk: Walk<K>) {
   budget = walk.chain.moves + longest_chain(walk.seats.size)
   next_budget = next.chain.moves + longest_chain(walk.seats.size)
   every_chain_ends(walk, budget)
+
+  // The next walk ends within either budget, so both give it the same count.
   every_chain_ends(next, next_budget)
   any_ample_budget_will_do(next, budget - 1, next_budget)
-  unfold moves_to_end(walk)
-  unfold moves_to_end(next)
 }
 
 spec fn count_moves<K: Hashed>(walk: Walk<K>, budget: Int) -> Int {
@@ -88,18 +88,11 @@ proof fn ends_after_renewal<K: Hashed>(walk: Walk<K>, renewal: u64, budget: Int)
   claim ends_within(walk, budget)
 
   if walk.chain.moves == renewal {
-    renewals_are_far_apart(renewal)
+    // The next renewal is at twice this one, which leaves time for both laps.
+    prove is_kept(renewal, renewal + 4 * walk.seats.size)
     lap_ends(walk, renewal + 4 * walk.seats.size, budget)
   } else if not walk.is_ending() {
     ends_after_renewal(walk.moved(), renewal, budget - 1)
-  }
-}
-
-proof fn renewals_are_far_apart(renewal: u64) {
-  require renewal >= 32 and renewal.is_power_of_two()
-  claim renewal % 2 == 0 and renewal <= 1 << 63
-  claim every moves: u64 {
-    if renewal < moves < 2 * renewal { not is_renewal(moves) }
   }
 }
 

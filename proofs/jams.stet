@@ -110,7 +110,6 @@ pub proof fn move_keeps_jams<K: Hashed>(walk: Walk<K>) {
 
   claim parks_rightly(walk)
 
-  unfold is_unbroken(walk)
   if walk.chain.moves == 0 {
     move_from_region(walk, Region())
   } else {
@@ -154,7 +153,6 @@ proof fn move_from_region<K: Hashed>(walk: Walk<K>, visited: Region) {
     unfold is_jammed
   }
 
-  unfold is_unbroken(next)
   prove every slot: Int {
     if ends_jammed(walk, slot) { stays_jammed(walk, slot) }
   } by {
@@ -213,6 +211,7 @@ proof fn move_in_jam<K: Hashed>(walk: Walk<K>, region: Region, intruder: Int) {
     is_entered_jam(walk.moved(), region, intruder)
   }
 
+  // A move only turns one key round, so it can't shut the chain off from the intruder.
   prove every part: Region {
     if confines(walk.moved(), part) { confines(walk, part) }
   }
@@ -243,9 +242,6 @@ pub proof fn filling_keeps_jams<K: Hashed>(seats: [Probe<K>?], empty: Int, probe
   }
 
   unfold is_jammed
-  prove every region: Region {
-    if is_jam(seats, region) { is_jam(filled, region) }
-  }
 }
 
 pub proof fn filling_keeps_chain<K: Hashed>(walk: Walk<K>, empty: Int, probe: Probe<K>) {
@@ -260,18 +256,8 @@ pub proof fn filling_keeps_chain<K: Hashed>(walk: Walk<K>, empty: Int, probe: Pr
 
   unfold is_unbroken
   unfold ends_jammed
-  filling_keeps_jams(walk.seats, empty, probe)
-  prove every region: Region {
-    if has_visited(walk, region) { has_visited(filled, region) }
-  }
 
   prove every part: Region {
     if confines(filled, part) { confines(walk, part) }
-  }
-
-  prove every region: Region {
-    every intruder: Int {
-      if is_entered_jam(walk, region, intruder) { is_entered_jam(filled, region, intruder) }
-    }
   }
 }
