@@ -70,7 +70,7 @@ These hold for all limits and seeds, however poor the hash is, as long as it ret
 - An accepted key is found, with its latest value, until it's removed, whatever moves are made meanwhile. No other key is found, and `size` counts the keys.
 - An insertion is refused exactly when its key is new and the queue is full, and it then changes nothing.
 - Each key has one slot in each half of the table, and those never change.
-- Moves make progress. If no key is added or removed meanwhile, repeating `advance()` comes to return 0, because every chain finds a slot or is parked. That takes at most 2 × `queued()` × (12 × `slots` + 32) moves, plus as many as the chain under way has already made. Most chains take only a few.
+- Moves make progress. If no key is added or removed meanwhile, repeating `advance()` comes to return 0, because every chain finds a slot or is parked. That takes at most 2 × `queued()` × (12 × `slots` + 32) moves, plus as many as the chain under way has already made.
 - Once `advance()` returns 0, every queued entry is parked, and no arrangement of the keys would give more of them a slot. So if a removal makes room for a parked entry, advancing gets one out of the queue.
 - No call panics. `new` can still run out of memory, and your own hash can panic.
 
