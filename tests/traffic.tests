@@ -1,0 +1,78 @@
+// Checks that keys which keep coming and going can't keep another key from a slot that it could
+// have. The traffic is a crowd of keys that all want the first slot of each half, and the
+// bystanders have other slots to themselves.
+
+import cuckoo { Limits, Table }
+import cuckoo/hashing { Hashed }
+
+// A key that names its own two slots, in a table of four slots to each half.
+data Pair { lower: u8, upper: u8, id: Int }
+
+Pair is Hashed {
+  fn hash(self, _seed: u64) -> u64 { (u64(@lower) << 62) | (u64(@upper) << 30) }
+}
+
+// A key to remove is chosen by the steps that it takes to find: 1 for the lower slot, 2 for the
+// upper one, and more for the queue.
+type Place = Int where 1 <= it <= 6
+type Call = add | remove(Place) | advance
+
+type Scene {
+  table: Table<Pair, u8>,
+  crowd: List<Pair> = [],
+  bystanders: List<Pair> = [],
+  serial: Int = 0,
+}
+
+fn Scene.new(moves_per_call: Size) -> Scene {
+  Scene { table: Table.new(Limits { slots: 8, queue_capacity: 4, moves_per_call }) }
+}
+
+fn Scene.insert(edit self, lower: u8, upper: u8) -> Pair {
+  @serial += 1
+  key = Pair { lower, upper, id: @serial }
+  _ = @table.insert(key, 0)
+  key
+}
+
+// A call that can't be made becomes an `advance`, so that every call makes its moves.
+fn Scene.make(edit self, call: Call) {
+  if call is :add and @table.has_room() {
+    @crowd.push(@insert(0, 0))
+  } else if call is :remove(place) and @find_in_crowd(place) is some(at) {
+    _ = @table.remove(@crowd.swap_remove(at))
+  } else {
+    _ = @table.advance()
+  }
+}
+
+fn Scene.find_in_crowd(self, place: Place) -> Size? {
+  @crowd.find_where(key => @table.get(key).steps == place)
+}
+
+// Repeats the calls, and says whether the bystanders all have slots in time. That's once two
+// queues' worth of the longest chains could have ended.
+fn Scene.seats_bystanders(edit self, cycle: [Call]) -> Bool {
+  limits = @table.limits
+  move_count = 2 * limits.queue_capacity * (12 * limits.slots + 32)
+  for serial in 0..move_count.ceil_div(limits.moves_per_call) {
+    @make(cycle[serial % cycle.size])
+    if @bystanders.all(key => @table.get(key).steps <= 2) { return true }
+  }
+
+  false
+}
+
+// The last bystander waits behind the crowd, though two moves would give it a slot.
+fn behind_crowd(crowd_size: Int, moves_per_call: Size) -> Scene {
+  var scene = Scene.new(moves_per_call)
+  scene.bystanders = [scene.insert(1, 1), scene.insert(1, 2)]
+  for _ in 0..crowd_size { scene.make(:add) }
+  scene.bystanders.push(scene.insert(1, 2))
+  scene
+}
+
+test "a chain that keeps being given new keys doesn't block the entry behind it" {
+  var scene = behind_crowd(3, 1)
+  expect scene.seats_bystanders([:remove(2), :add])
+}
