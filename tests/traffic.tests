@@ -76,3 +76,24 @@ test "a chain that keeps being given new keys doesn't block the entry behind it"
   var scene = behind_crowd(3, 1)
   expect scene.seats_bystanders([:remove(2), :add])
 }
+
+type Cycle = List<Call> where 1 <= it.size <= 12
+type MovesPerCall = Int where 1 <= it <= 3
+
+// A test that calls this is run for every cycle of up to four calls.
+fn short_cycle() -> List<Call> {
+  List.filled_by(each(3, 4), _ => each(:add, :advance, :remove(1), :remove(2), :remove(3)))
+}
+
+test "no short cycle of calls keeps a waiting key from its slot" {
+  var scene = behind_crowd(each(3, 4), 1)
+  expect scene.seats_bystanders(short_cycle())
+}
+
+test "no drawn cycle of calls keeps a waiting key from its slot" (
+  cycle: Cycle,
+  moves: MovesPerCall,
+) {
+  var scene = behind_crowd(each(3, 4), moves)
+  expect scene.seats_bystanders(cycle)
+}
