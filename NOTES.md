@@ -17,15 +17,18 @@
 4. A new key is refused exactly when the queue is full, and a refusal changes nothing.
 5. After startup, no call allocates or frees memory, panics, or causes a page fault in the table's
    memory.
-6. An endless chain of moves is parked, so it can't block the other entries for good. If a removal
-   makes room for a parked entry, later moves give it a slot.
+6. An endless chain of moves is parked, even if keys keep being added and removed, so it can't block
+   the other entries for good. If a removal makes room for a parked entry, later moves give it a
+   slot.
 7. A key has one slot in each half of the table.
 
 ## Other rules
 - Parked entries count toward the queue's capacity.
 - Waiting entries are worked on in the order that they came, one chain at a time. If one behind the
   head is removed, the newest takes its place.
-- After any key is removed, every parked entry gets another try, once no other entry is waiting. An
-  entry that arrives during those tries waits for them.
+- A chain that's still going after 12 × `slots` + 32 moves is cut short, and its entry is parked.
+  That can only happen if keys are added or removed meanwhile.
+- After any key is removed, or a chain is cut short, every parked entry gets another try, once no
+  other entry is waiting. An entry that arrives during those tries waits for them.
 - Removing a key that isn't there still makes moves.
 - A removed entry's bytes stay in the table's memory until its place is used again.

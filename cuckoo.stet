@@ -41,6 +41,9 @@ pub fn Limits.max_lookup_steps(self) -> Int { 2 + @queue_capacity }
 // The ceiling for every call: a lookup, a change to one entry, and then the moves.
 pub fn Limits.max_steps(self) -> Int { @max_lookup_steps() + 1 + @moves_per_call }
 
+// A chain ends by itself within this many moves, unless keys are added or removed meanwhile.
+fn Limits.max_chain_moves(self) -> Int { 12 * @slots + 32 }
+
 // The value that the key had when the call began, if any, and the steps that the call took.
 pub data Answer<V: Plain> { value: V?, steps: Int }
 
@@ -58,7 +61,7 @@ pub unique type Table<K: Hashed, V: Plain> {
   pub readonly size: Int,
   slots: Slots<K, V>,
   queue: Queue<K, V>,
-  // Whether a key has been removed since the parked entries were last given a try.
+  // Whether a key has been removed, or a chain cut short, since the parked entries last had a try.
   is_retry_due: Bool = false,
 }
   claim @slots.count() == @limits.slots and @queue.entries.capacity() == @limits.queue_capacity
@@ -101,8 +104,8 @@ pub fn Table.has_room(self) -> Bool {
 // The number of entries that have no slot, including the parked ones.
 pub fn Table.queued(self) -> Size { @queue.entries.size }
 
-// The number of queued entries whose chains were found to be endless. It leaves out any that are
-// being tried again after a removal.
+// The number of queued entries whose chains were found to be endless, or were cut short. It leaves
+// out any that are being tried again.
 pub fn Table.parked(self) -> Size { @queue.parked }
 
 // The value that `get` finds, for use in claims.
@@ -215,8 +218,7 @@ fn Table.make_moves(edit self) -> Size {
   while moves < @limits.moves_per_call {
     invariant @moves_left() + moves <= (old self).moves_left()
 
-    // A retry waits for the other entries, so that steady removals can't starve them.
-    if not @queue.has_head() and replace(edit @is_retry_due, false) { @queue.unpark() }
+    @choose_head()
     if not @queue.has_head() { break }
     @move_head(@slots.probe(@queue.head().key))
     moves += 1
@@ -352,9 +354,29 @@ inline fn Table.add(edit self, probe: Probe<K>, value: V) {
   @size = @size +% 1
 }
 
+// Decides which entry moves next, if any.
+inline fn Table.choose_head(edit self) {
+  claim every key: K { identical(@value_of(key), (old self).value_of(key)) }
+  claim @size == old @size and @queued() == (old self).queued()
+  claim @queue.chain.moves < @limits.max_chain_moves()
+  claim @queue.has_head() or not @is_retry_due
+  claim @moves_left() <= (old self).moves_left()
+
+  // Keys that keep being replaced can lead a chain on for ever without its repeating a move. That
+  // doesn't show that there's no room for its entry, so it's owed another try.
+  if @queue.has_head() and @queue.chain.moves >= @limits.max_chain_moves() {
+    @queue.park_head()
+    @is_retry_due = true
+  }
+
+  // A retry waits for the other entries, so that steady removals can't starve them.
+  if not @queue.has_head() and replace(edit @is_retry_due, false) { @queue.unpark() }
+}
+
 // The displaced entry takes the head's place in the queue, so a move never needs more room.
 inline fn Table.move_head(edit self, probe: Probe<K>) {
   require @queue.has_head()
+  proved require @queue.chain.moves < @limits.max_chain_moves()
   proved require probe == @slots.probe(@queue.head().key)
   claim Slots.put.calls.size == 1 and writes() == 2
   claim every key: K { identical(@value_of(key), (old self).value_of(key)) }

@@ -129,10 +129,17 @@ pub fn Queue.replace_head(edit self, displaced: Entry<K, V>) {
 
   @chain.record_move(@entries.at(@parked).key)
   @entries.set(@parked, displaced)
-  if @chain.would_repeat(displaced.key) {
-    @parked += 1
-    @chain = Chain.new()
-  }
+  if @chain.would_repeat(displaced.key) { @park_head() }
+}
+
+// Ends the chain under way, and leaves its entry in the queue.
+pub fn Queue.park_head(edit self) {
+  require @has_head()
+  claim identical(@entries, old @entries) and @parked == old @parked + 1 and @chain.moves == 0
+  claim every key: K { identical(@get(key), (old self).get(key)) }
+
+  @parked += 1
+  @chain = Chain.new()
 }
 
 // Gives every parked entry another try.

@@ -20,9 +20,15 @@ spec fn moves_needed<K: Hashed, V: Plain>(
   claim 0 <= result <= queue.chain.moves + 2 * queue.entries.size * longest_chain(slots.count())
 
   chain = longest_chain(slots.count())
-  retries = if is_retry_due { queue.entries.size * chain } else { 0 }
-  if not queue.has_head() { return retries }
-  moves_to_end(walk_of(slots, queue)) + (queue.entries.size - queue.parked - 1) * chain + retries
+  retries = queue.entries.size * chain
+  if not queue.has_head() {
+    return if is_retry_due { retries } else { 0 }
+  }
+
+  head = moves_to_end(walk_of(slots, queue))
+  will_be_cut_short = queue.chain.moves + head > chain
+  first_tries = head + (queue.entries.size - queue.parked - 1) * chain
+  if is_retry_due or will_be_cut_short { first_tries + retries } else { first_tries }
 }
 
 // Whether every parked key's slots are jammed, or will be when the chain under way ends.

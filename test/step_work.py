@@ -35,6 +35,14 @@ fn busy(n: Int, head: Pinned, moves: Int) -> Table<Pinned, Int> {
   for _ in 0..moves { _ = table.advance() }
   table
 }
+fn overlong(n: Int) -> Table<Pinned, Int> {
+  var table = busy(n, pinned(0, 0, 1), 0)
+  for move in 0..table.limits.max_chain_moves() {
+    key = pinned(move % 128, move / 128 % 128, 255 - move / 128 / 128)
+    table.queue.replace_head(Entry { key, value: 0 })
+  }
+  table
+}
 fn enqueue(edit table: Table<Pinned, Int>, key: Pinned) {
   _ = table.store(table.slots.probe(key), 0)
 }
@@ -67,6 +75,7 @@ CASES = {
     "choose a new landmark": (AT_RENEWAL, "t.advance()", "..."),
     "end a chain": ("var t = busy(n, pinned(0, 0, 1), 2 * n + 1)", "t.advance()", ".-."),
     "park": ("var t = busy(n, pinned(110, 110, 255), 5)", "t.advance()", "..+"),
+    "cut a chain short": ("var t = overlong(n)", "t.advance()", "..+"),
     "retry": (ALL_PARKED, "t.remove(pinned(n, n)).steps", "-.-"),
     "advance with all parked": (ALL_PARKED, "t.advance()", "..."),
     "advance with an empty queue": (UNQUEUED, "t.advance()", "..."),

@@ -78,6 +78,10 @@ fn PlainTable.dequeue(edit self, position: Int) {
 
 fn PlainTable.advance(edit self) -> Int {
   for moves in 0..@limits.moves_per_call {
+    if @chain_moves == 12 * @slots.size + 32 {
+      (@parked, @chain_moves, @is_retry_due) = (@parked + 1, 0, true)
+    }
+
     if @parked == @queue.size and @is_retry_due { (@parked, @is_retry_due) = (0, false) }
     if @parked == @queue.size { return moves }
     @move_head()
@@ -156,6 +160,25 @@ test "a table matches the plain one, however poor the hash" (shape: Shape, seed:
   mask = masks[Int(seed % 4)]
   keys = List.filled_by(shape.key_count, id => Blurred { id, mask })
   compare_with_plain(shape.limits(), seed, keys, 1000)
+}
+
+// Random calls are most unlikely to lead a chain on until it's cut short.
+test "a table matches the plain one while a chain is led on" {
+  limits = Limits { slots: 2, queue_capacity: 2, moves_per_call: 1 }
+  var table = Table<Blurred, Int>.new(limits), most_moves = 0
+  var plain = PlainTable<Blurred> { limits, seed: 0, slots: [none, none] }
+  for id in 0..100 {
+    if plain.queue.size > 0 and plain.slots[0] is some(lower) {
+      expect table.remove(lower.key) == plain.remove(lower.key)
+      most_moves = max(most_moves, plain.chain_moves)
+    }
+
+    key = Blurred { id, mask: 0 }
+    expect table.insert(key, id) == plain.insert(key, id)
+    expect table.queued() == plain.queue.size and table.parked() == plain.parked
+  }
+
+  expect most_moves == 12 * limits.slots + 32
 }
 
 data Address { bus: u8, address: u32 }
