@@ -97,3 +97,19 @@ test "no drawn cycle of calls keeps a waiting key from its slot" (
   var scene = behind_crowd(each(3, 4), moves)
   expect scene.seats_bystanders(cycle)
 }
+
+// One of three bystanders was parked, and another is removed while the crowd has the moves.
+fn parked_with_room(crowd_size: Int, moves_per_call: Size) -> Scene {
+  var scene = Scene.new(moves_per_call)
+  scene.bystanders = List.filled_by(3, _ => scene.insert(1, 1))
+  while scene.table.advance() > 0 {}
+  for _ in 0..crowd_size { scene.make(:add) }
+  seated = scene.bystanders.find_where(key => scene.table.get(key).steps == 1)
+  _ = scene.table.remove(scene.bystanders.swap_remove(seated else panic("the slot is empty")))
+  scene
+}
+
+test "a parked key gets the slot that was freed, even if others are always waiting" {
+  var scene = parked_with_room(4, 1)
+  expect scene.seats_bystanders([:remove(4), :add])
+}
