@@ -72,32 +72,6 @@ fn behind_crowd(crowd_size: Int, moves_per_call: Size) -> Scene {
   scene
 }
 
-test "a chain that keeps being given new keys doesn't block the entry behind it" {
-  var scene = behind_crowd(3, 1)
-  expect scene.seats_bystanders([:remove(2), :add])
-}
-
-type Cycle = List<Call> where 1 <= it.size <= 12
-type MovesPerCall = Int where 1 <= it <= 3
-
-// A test that calls this is run for every cycle of up to four calls.
-fn short_cycle() -> List<Call> {
-  List.filled_by(each(3, 4), _ => each(:add, :advance, :remove(1), :remove(2), :remove(3)))
-}
-
-test "no short cycle of calls keeps a waiting key from its slot" {
-  var scene = behind_crowd(each(3, 4), 1)
-  expect scene.seats_bystanders(short_cycle())
-}
-
-test "no drawn cycle of calls keeps a waiting key from its slot" (
-  cycle: Cycle,
-  moves: MovesPerCall,
-) {
-  var scene = behind_crowd(each(3, 4), moves)
-  expect scene.seats_bystanders(cycle)
-}
-
 // One of three bystanders was parked, and another is removed while the crowd has the moves.
 fn parked_with_room(crowd_size: Int, moves_per_call: Size) -> Scene {
   var scene = Scene.new(moves_per_call)
@@ -109,7 +83,42 @@ fn parked_with_room(crowd_size: Int, moves_per_call: Size) -> Scene {
   scene
 }
 
+test "a chain that keeps being given new keys doesn't block the entry behind it" {
+  var scene = behind_crowd(3, 1)
+  expect scene.seats_bystanders([:remove(2), :add])
+}
+
 test "a parked key gets the slot that was freed, even if others are always waiting" {
   var scene = parked_with_room(4, 1)
   expect scene.seats_bystanders([:remove(4), :add])
+}
+
+type Cycle = List<Call> where 1 <= it.size <= 12
+type MovesPerCall = Int where 1 <= it <= 3
+
+// A test that calls this is run with a bystander that's waiting, and with one that's parked.
+fn any_scene(moves_per_call: Size) -> Scene {
+  crowd_size = each(3, 4)
+  each(behind_crowd(crowd_size, moves_per_call), parked_with_room(crowd_size, moves_per_call))
+}
+
+// A test that calls this is run for every cycle of up to four of these calls.
+fn short_cycle() -> List<Call> {
+  List.filled_by(
+    each(3, 4),
+    _ => each(:add, :advance, :remove(1), :remove(2), :remove(3), :remove(4)),
+  )
+}
+
+test "no short cycle of calls keeps a queued key from its slot" {
+  var scene = any_scene(1)
+  expect scene.seats_bystanders(short_cycle())
+}
+
+test "no drawn cycle of calls keeps a queued key from its slot" (
+  cycle: Cycle,
+  moves: MovesPerCall,
+) {
+  var scene = any_scene(moves)
+  expect scene.seats_bystanders(cycle)
 }
