@@ -29,6 +29,7 @@
 - A chain that's still going after 12 × `slots` + 32 moves is cut short, and its entry is parked.
   That can only happen if keys are added or removed meanwhile.
 - After any key is removed, or a chain is cut short, every parked entry gets another try, once no
-  other entry is waiting. An entry that arrives during those tries waits for them.
+  other entry is waiting or `queue_capacity` + `slots` more chains have ended. The others wait for
+  those tries.
 - Removing a key that isn't there still makes moves.
 - A removed entry's bytes stay in the table's memory until its place is used again.

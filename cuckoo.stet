@@ -44,6 +44,10 @@ pub fn Limits.max_steps(self) -> Int { @max_lookup_steps() + 1 + @moves_per_call
 // A chain ends by itself within this many moves, unless keys are added or removed meanwhile.
 fn Limits.max_chain_moves(self) -> Int { 12 * @slots + 32 }
 
+// The most chains that are started ahead of a retry. It has to give every queued entry a turn, and
+// a busy table refuses more keys if it's only that, since most retries are in vain.
+fn Limits.max_retry_delay(self) -> Int { @queue_capacity + @slots }
+
 // The value that the key had when the call began, if any, and the steps that the call took.
 pub data Answer<V: Plain> { value: V?, steps: Int }
 
@@ -63,6 +67,8 @@ pub unique type Table<K: Hashed, V: Plain> {
   queue: Queue<K, V>,
   // Whether a key has been removed, or a chain cut short, since the parked entries last had a try.
   is_retry_due: Bool = false,
+  // The chains that have been started ahead of that retry.
+  retry_delay: Int = 0,
 }
   claim @slots.count() == @limits.slots and @queue.entries.capacity() == @limits.queue_capacity
   claim every method { @limits == old @limits }
@@ -202,7 +208,7 @@ pub inline fn Table.advance(edit self) -> Int {
   claim never frees
 
   if @queued() > 0 { return @make_moves() }
-  @is_retry_due = false
+  (@is_retry_due, @retry_delay) = (false, 0)
   0
 }
 
@@ -369,8 +375,16 @@ inline fn Table.choose_head(edit self) {
     @is_retry_due = true
   }
 
-  // A retry waits for the other entries, so that steady removals can't starve them.
-  if not @queue.has_head() and replace(edit @is_retry_due, false) { @queue.unpark() }
+  if not @is_retry_due or @queue.chain.moves > 0 { return }
+
+  // A retry waits for the other entries, so that steady removals can't starve them. It doesn't wait
+  // for ever, so that steady insertions can't starve the parked ones.
+  if @queue.has_head() and @retry_delay < @limits.max_retry_delay() {
+    @retry_delay += 1
+  } else {
+    @queue.unpark()
+    (@is_retry_due, @retry_delay) = (false, 0)
+  }
 }
 
 // The displaced entry takes the head's place in the queue, so a move never needs more room.

@@ -142,9 +142,9 @@ pub fn Queue.park_head(edit self) {
   @chain = Chain.new()
 }
 
-// Gives every parked entry another try.
+// Gives every parked entry another try, ahead of any that are waiting.
 pub fn Queue.unpark(edit self) {
-  require not @has_head()
+  require @chain.moves == 0
   claim identical(@entries, old @entries) and @parked == 0 and @chain.moves == 0
   claim every key: K { identical(@get(key), (old self).get(key)) }
 

@@ -53,6 +53,8 @@ BUSY = "var t = busy(n, pinned(0, 0, 1), n)"
 FULL = BUSY + "; enqueue(edit t, pinned(110, 110, 255))"
 UNQUEUED = "var t = unqueued(n)"
 ALL_PARKED = "var t = all_parked(n)"
+NEW_HEAD = "var t = busy(n, pinned(0, 0, 1), 0)"
+OVERDUE = NEW_HEAD + "; t.retry_delay = t.limits.max_retry_delay()"
 AT_RENEWAL = "var t = busy(max(n, 20), pinned(0, 0, 1), if n < 20 { 32 } else { 128 })"
 REFUSED = "t.insert(pinned(120, 120), 1).steps catch refusal { refusal.steps }"
 
@@ -77,6 +79,8 @@ CASES = {
     "park": ("var t = busy(n, pinned(110, 110, 255), 5)", "t.advance()", "..+"),
     "cut a chain short": ("var t = overlong(n)", "t.advance()", "..+"),
     "retry": (ALL_PARKED, "t.remove(pinned(n, n)).steps", "-.-"),
+    "put off a retry": (NEW_HEAD, "t.remove(pinned(n, n)).steps", "-.."),
+    "retry ahead of the others": (OVERDUE, "t.remove(pinned(n, n)).steps", "-.-"),
     "advance with all parked": (ALL_PARKED, "t.advance()", "..."),
     "advance with an empty queue": (UNQUEUED, "t.advance()", "..."),
     "read the counters": (BUSY, "0 * (t.queued() + t.parked() + Int(t.has_room()))", "..."),

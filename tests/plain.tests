@@ -17,6 +17,7 @@ type PlainTable<K: Hashed> {
   chain_moves: Int = 0,
   landmark: K? = none,
   is_retry_due: Bool = false,
+  chains_before_retry: Int = 0,
 }
 
 fn PlainTable.slots_for(self, key: K) -> [Int; 2] {
@@ -82,7 +83,13 @@ fn PlainTable.advance(edit self) -> Int {
       (@parked, @chain_moves, @is_retry_due) = (@parked + 1, 0, true)
     }
 
-    if @parked == @queue.size and @is_retry_due { (@parked, @is_retry_due) = (0, false) }
+    if @is_retry_due and @chain_moves == 0 {
+      @chains_before_retry += 1
+      if @parked == @queue.size or @chains_before_retry > @limits.queue_capacity + @slots.size {
+        (@parked, @is_retry_due, @chains_before_retry) = (0, false, 0)
+      }
+    }
+
     if @parked == @queue.size { return moves }
     @move_head()
   }
