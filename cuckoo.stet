@@ -91,6 +91,7 @@ pub unique type Table<K: Hashed, V: Plain> {
 pub fn Table.new(limits: Limits, seed: u64 = 0) -> Table<K, V> {
   claim result.limits == limits and result.size == 0 and result.queued() == 0
   claim every key: K { result.value_of(key) is none }
+  claim terminates
 
   Table {
     limits,
@@ -164,6 +165,7 @@ pub inline fn Table.insert(edit self, key: K, value: V) -> Answer<V> fails Queue
     other == key or identical(@value_of(other), (old self).value_of(other))
   }
 
+  claim if previous is not none { @moves_left() <= (old self).moves_left() }
   claim if succeeds { 1 <= result.steps <= @limits.max_steps() }
   claim if fails QueueFull { steps } { 1 <= steps <= @limits.max_lookup_steps() }
   claim terminates
@@ -182,6 +184,7 @@ pub inline fn Table.remove(edit self, key: K) -> Answer<V> {
     other == key or identical(@value_of(other), (old self).value_of(other))
   }
 
+  claim if result.value is none { @moves_left() <= (old self).moves_left() }
   claim 1 <= result.steps <= @limits.max_steps()
   claim terminates
   claim never allocates
@@ -297,6 +300,8 @@ inline fn Table.store(edit self, probe: Probe<K>, value: V) -> Answer<V> fails Q
     other == probe.key or identical(@value_of(other), (old self).value_of(other))
   }
 
+  claim if previous is not none { @moves_left() == (old self).moves_left() }
+  claim @queue.chain.moves == old @queue.chain.moves
   claim if succeeds { 1 <= result.steps <= 3 + @limits.queue_capacity }
   claim if succeeds { has_taken<K, V>(result.steps) }
   claim if fails QueueFull { steps } { 1 <= steps <= 2 + @queued() and has_taken<K, V>(steps) }
@@ -323,6 +328,8 @@ inline fn Table.erase(edit self, probe: Probe<K>) -> Answer<V> {
     other == probe.key or identical(@value_of(other), (old self).value_of(other))
   }
 
+  claim if result.value is none { identical(self, old self) }
+  claim @queue.chain.moves == old @queue.chain.moves or (old @queue).is_head(probe.key)
   claim 1 <= result.steps <= 3 + @limits.queue_capacity
   claim has_taken<K, V>(result.steps)
 
@@ -365,6 +372,10 @@ inline fn Table.choose_head(edit self) {
   claim every key: K { identical(@value_of(key), (old self).value_of(key)) }
   claim @size == old @size and @queued() == (old self).queued()
   claim @queue.chain.moves < @limits.max_chain_moves()
+  claim if old @queue.chain.moves < @limits.max_chain_moves() {
+    @queue.chain.moves == old @queue.chain.moves
+  }
+
   claim @queue.has_head() or not @is_retry_due
   claim @moves_left() <= (old self).moves_left()
 
@@ -396,6 +407,10 @@ inline fn Table.move_head(edit self, probe: Probe<K>) {
   claim every key: K { identical(@value_of(key), (old self).value_of(key)) }
   claim @queued() <= (old self).queued()
   claim @moves_left() < (old self).moves_left()
+
+  // The move is counted, unless it ends the chain.
+  claim @queue.chain.moves == old @queue.chain.moves + 1
+    or @queued() - @parked() < (old self).queued() - (old self).parked()
 
   match @slots.put(probe, probe.slot(@queue.next_half()), @queue.head().value) {
     some(displaced) => @queue.replace_head(displaced)

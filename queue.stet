@@ -39,6 +39,8 @@ pub inline fn Queue.head(self) -> Entry<K, V> {
   @entries.at(@parked)
 }
 
+pub spec fn Queue.is_head(self, key: K) -> Bool { @has_head() and @head().key == key }
+
 // Looks at each entry in turn, up to the key's, and returns its position.
 pub fn Queue.find(self, key: K) -> Size? {
   claim Queue.has_key_at.calls.size == if result is some(at) { at + 1 } else { @entries.size }
