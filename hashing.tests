@@ -1,3 +1,5 @@
+import ./cuckoo { Limits, Table }
+
 test "the hashes of 1, 2 and 3 are SplitMix64's first three numbers" {
   expect u64(1).hash(0) == 0xe220_a839_7b1d_cdaf
   expect u64(2).hash(0) == 0x6e78_9e6a_a1b9_65f4
@@ -22,4 +24,10 @@ test "neighboring seeds give a run of keys different hashes" {
   }
 
   expect hashes.size == 8 * 256
+}
+
+test "an i128 can be a key" {
+  var table = Table<i128, u8>.new(Limits { slots: 30 })
+  _ = table.insert(1 << 100, 7)
+  expect table.get(1 << 100).value == 7 and table.get(0).value is none
 }
