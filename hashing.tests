@@ -31,3 +31,22 @@ test "an i128 can be a key" {
   _ = table.insert(1 << 100, 7)
   expect table.get(1 << 100).value == 7 and table.get(0).value is none
 }
+
+// Whether a change to any one of a key's bits changes its hash.
+fn uses_every_bit<K: Hashed>(width: Size, bits: i128, seed: u64, key_for: fn(i128) -> K) -> Bool {
+  flipped = List.filled_by(width, bit => key_for(bits ^ (i128(1) <<% bit)))
+  flipped.all(key => key.hash(seed) != key_for(bits).hash(seed))
+}
+
+// These are all of Stet's integer types.
+test "every type of integer is hashed, by all of its bits" (bits: i128, seed: u64) {
+  expect uses_every_bit(8, bits, seed, n => u8.wrap(n))
+  expect uses_every_bit(16, bits, seed, n => u16.wrap(n))
+  expect uses_every_bit(32, bits, seed, n => u32.wrap(n))
+  expect uses_every_bit(64, bits, seed, n => u64.wrap(n))
+  expect uses_every_bit(8, bits, seed, n => i8.wrap(n))
+  expect uses_every_bit(16, bits, seed, n => i16.wrap(n))
+  expect uses_every_bit(32, bits, seed, n => i32.wrap(n))
+  expect uses_every_bit(64, bits, seed, n => Int.wrap(n))
+  expect uses_every_bit(128, bits, seed, n => n)
+}
