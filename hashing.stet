@@ -47,3 +47,7 @@ i32 is Hashed {
 Int is Hashed {
   fn hash(self, seed: u64) -> u64 { u64.wrap(self).hash(seed) }
 }
+
+i128 is Hashed {
+  fn hash(self, seed: u64) -> u64 { u64.wrap(self).hash(u64.wrap(self >> 64).hash(seed)) }
+}

@@ -6,7 +6,7 @@ test "the hashes of 1, 2 and 3 are SplitMix64's first three numbers" {
   expect u64(3).hash(0) == 0x06c4_5d18_8009_454f
 }
 
-test "a number has the same hash at every width" (unsigned: u8, signed: i8, seed: u64) {
+test "a number has the same hash at 8 to 64 bits" (unsigned: u8, signed: i8, seed: u64) {
   for hash in [unsigned.hash(seed), u16(unsigned).hash(seed), u32(unsigned).hash(seed)] {
     expect hash == u64(unsigned).hash(seed)
   }
