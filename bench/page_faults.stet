@@ -26,12 +26,12 @@ fn use_up<V: Plain>(edit table: Table<Int, V>, value: V) {
 }
 
 fn check<V: Plain>(limits: Limits, value: V) {
-  // The first round brings in the code and the stack. Its table is kept, so that the second can't
-  // be given pages that have been used.
+  // The first round brings in the code and the stack, as README.md advises. Its table is kept, so
+  // that the second can't be given pages that have been used.
   var tables = List<Table<Int, V>>(), at_startup = 0, afterward = 0
-  for round in 0..2 {
+  for round, round_limits in [Limits { slots: 2, queue_capacity: 1 }, limits] {
     before = faults_so_far()
-    tables.push(Table<Int, V>.new(limits))
+    tables.push(Table<Int, V>.new(round_limits))
     started = faults_so_far()
     use_up(edit tables[round], value)
     (at_startup, afterward) = (started - before, faults_so_far() - started)
