@@ -3,9 +3,15 @@
 ## Open questions
 - **Should a full queue refuse a new key that has an empty slot?** Such a key needs no room in the
   queue, but SPEC.md says that an insertion is refused when the queue has no room, and gives no
-  exception. So it's refused, and `has_room()` can tell a caller beforehand, whatever the key.
+  exception. So it's refused, and `has_room()` can tell a caller beforehand, whatever the key. The
+  cost is that with the default queue, 18 keys that share their two slots make a table of any size
+  refuse every new key, until one of them is removed. Accepting a key that has an empty slot would
+  avoid that, with no more steps.
 - **Is a new value for a key that's already there an insertion?** We took it that it isn't, so it's
   never refused.
+- **Is there a deadline for a queued entry to get its slot?** SPEC.md gives none. If colliding keys
+  keep being replaced, one chain can hold up the others for 12 × `slots` + 32 moves. They're still
+  found meanwhile, but the queue may fill. A lower limit would park some keys that there's room for.
 
 ## Rules that must always hold
 1. No call takes more steps than the table declares, and each call says how many it took. A step's

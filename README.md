@@ -35,7 +35,7 @@ fn main() {
 
 A **step** is a look at one slot or queued entry, the storing or removal of your entry, or one move. Each is a fixed amount of work, so measure its worst time on your own hardware. Besides its steps, a call hashes its own key once. Each move includes one more hash.
 
-A **value** is any type that owns no memory. A **key** is an integer, or such a type with a line for `hashing.Hashed`. demo/main.stet has one, in a control loop with a budget of steps. The built-in hash isn't meant to resist an attacker, who could cause refusals, but not a slow call or a lost key.
+A **value** is any type that owns no memory. A **key** is an integer, or such a type with a line for `hashing.Hashed`. demo/main.stet has one, in a control loop with a budget of steps. Build your hash from the integers' as it does, since the slots come from the high bits of each 32-bit half: a hash that just returns a small id gives every key the same two. The built-in hash isn't meant to resist an attacker, who could cause refusals, but not a slow call or a lost key.
 
 **Page faults.** `new` writes to every page of the table, whatever the size of a value. It can't do that for your program's code or stack, where a large value is copied. So at startup, make a spare table of the same types with 2 slots and a queue of 1, and insert, look up and remove three keys, with the code that your loop will use. Making each call just once isn't enough, since that makes no moves. Also lock the program's memory if the system can swap.
 
@@ -71,6 +71,7 @@ These hold for all limits and seeds, however poor the hash is, as long as it ret
 - An insertion is refused exactly when its key is new and the queue is full, and it then changes nothing.
 - Each key has one slot in each half of the table, and those never change.
 - Moves make progress. If no key is added or removed meanwhile, repeating `advance()` comes to return 0, because every chain finds a slot or is parked. That takes at most 2 × `queued()` × (12 × `slots` + 32) moves, plus as many as the chain under way has already made.
+- No chain makes more than 12 × `slots` + 32 moves, even while keys are added and removed.
 - Once `advance()` returns 0, every queued entry is parked, and no arrangement of the keys would give more of them a slot. So if a removal makes room for a parked entry, advancing gets one out of the queue.
 - No call panics. `new` can still run out of memory, and your own hash can panic.
 
@@ -84,8 +85,8 @@ The proofs about moves are in proofs/. Start with walk.stet, which is the model 
 
 ## What's only tested
 - A step's work doesn't grow with the table, the queue or the chain. test/step_work.py counts the work of each kind of call at two sizes. It uses Stet's count of work, and not the machine's instructions or time.
-- Calls after startup cause no page faults in the table's memory. test/page_faults.py counts them on Linux, in an optimized build, for values of 8 bytes to 32 KB.
-- Waiting entries still get their slots while other keys keep being added and removed. No bound is proved for that, since each change can lengthen the chain under way.
+- After a startup like the one above, calls cause no page faults. test/page_faults.py counts them on Linux, in an optimized build, for values of 8 bytes to 32 KB.
+- A queued entry that there's room for, whether it's waiting or parked, gets its slot while other keys keep being added and removed. tests/traffic.tests tries that with repeating cycles of calls, on a table of 8 slots.
 - Every answer, step count and refusal is the same as that of a plain table, in tests/plain.tests. That covers the order in which entries are worked on.
 - The hash spreads keys well enough for a million of them to be inserted and replaced in three million slots with no refusal.
 - A program that says `must not panic` can import the package, and use its own type of key (test/importer.sh).
