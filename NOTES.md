@@ -1,17 +1,10 @@
 # Notes
 
 ## Open questions
-- **Should a full queue refuse a new key that has an empty slot?** Such a key needs no room in the
-  queue, but SPEC.md says that an insertion is refused when the queue has no room, and gives no
-  exception. So it's refused, and `has_room()` can tell a caller beforehand, whatever the key. The
-  cost is that with the default queue, 18 keys that share their two slots make a table of any size
-  refuse every new key, until one of them is removed. Accepting a key that has an empty slot would
-  avoid that, with no more steps.
-- **Is a new value for a key that's already there an insertion?** We took it that it isn't, so it's
-  never refused.
-- **Is there a deadline for a queued entry to get its slot?** SPEC.md gives none. If colliding keys
-  keep being replaced, one chain can hold up the others for 12 × `slots` + 32 moves. They're still
-  found meanwhile, but the queue may fill. A lower limit would park some keys that there's room for.
+- **What should a call do if it names a sweep that wasn't asked for at startup?** The ticket says
+  that a sweep's calls never panic and are never refused, but there's no memory for such a sweep.
+  Saying that it had finished would silently leave every key out. So the call fails with
+  `NoSuchSweep`, and takes no steps. A call on a sweep that was asked for never fails.
 
 ## Rules that must always hold
 1. No call takes more steps than the table declares, and each call says how many it took. A step's
@@ -20,13 +13,21 @@
 2. A key that was accepted is found, with its latest value, until I remove it, even while it's being
    displaced or is parked.
 3. A key that I removed, or never inserted, isn't found.
-4. A new key is refused exactly when the queue is full, and a refusal changes nothing.
+4. A new key is refused exactly when the queue is full, even if it has an empty slot, and a refusal
+   changes nothing, not even a sweep. Replacing a value is never refused.
 5. After startup, no call allocates or frees memory, panics, or causes a page fault in the table's
    memory.
 6. An endless chain of moves is parked, even if keys keep being added and removed, so it can't block
    the other entries for good. If a removal makes room for a parked entry, later moves give it a
    slot.
 7. A key has one slot in each half of the table.
+8. A sweep hands over each key that was in the table at its start exactly once, with the value that
+   it has then, unless I remove it before its turn. It never hands over a key that isn't there now,
+   or one accepted after its start, even if that key was there before.
+9. A sweep finishes within `slots` + `queue_capacity` + 1 calls, whatever happens between them, and
+   then says so until it's started again. It can be started again at any point, any number of times.
+10. A sweep makes no moves, and changes no key, value, answer, step count or refusal of the other
+    calls. Nor does it disturb another sweep.
 
 ## Other rules
 - Parked entries count toward the queue's capacity.
@@ -37,5 +38,8 @@
 - After any key is removed, or a chain is cut short, every parked entry gets another try, once no
   other entry is waiting or `queue_capacity` + `slots` more chains have ended. The others wait for
   those tries.
+- A queued entry has no deadline for getting a slot, beyond those limits on a chain and a retry.
 - Removing a key that isn't there still makes moves.
 - A removed entry's bytes stay in the table's memory until its place is used again.
+- A sweep that has never been started says that it has finished.
+- A sweep's order depends only on the seed, its own calls and the calls that change the table.
