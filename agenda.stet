@@ -1,0 +1,80 @@
+// The cells that one sweep has yet to visit. A cell is anywhere that an entry can be.
+//
+// Every cell has a turn, and the turns are taken from the last to the first. So one number says
+// which cells are still due, and starting again only has to set that.
+
+pub type Agenda {
+  // The cell for each turn.
+  cells: List<Size>,
+  // The turn for each cell.
+  turns: List<Size>,
+  // The number of cells that are due.
+  pub readonly left: Size,
+} where turns.size == cells.size and left <= cells.size
+  claim every turn, cell in @cells { cell < @turns.size and @turns[cell] == turn }
+  claim every cell, turn in @turns { turn < @cells.size and @cells[turn] == cell }
+  claim every method { @cell_count() == (old self).cell_count() }
+
+// No cell is due yet.
+pub fn Agenda.new(cell_count: Size) -> Agenda {
+  claim result.cell_count() == cell_count and result.left == 0
+
+  Agenda {
+    cells: List.filled_by(cell_count, turn => turn),
+    turns: List.filled_by(cell_count, cell => cell),
+    left: 0,
+  }
+}
+
+pub fn Agenda.cell_count(self) -> Size { @cells.size }
+
+pub spec fn Agenda.is_due(self, cell: Int) -> Bool {
+  @turns.get(cell) is some(turn) and turn < @left
+}
+
+pub fn Agenda.restart(edit self) {
+  claim @left == @cell_count() and every cell in 0..@cell_count() { @is_due(cell) }
+
+  @left = @cells.size
+}
+
+// Takes one of the cells that are due, if there are any.
+pub fn Agenda.next(edit self) -> Size? {
+  claim (result is none) == (old @left == 0) and @left == max(old @left - 1, 0)
+  claim if result is some(cell) { cell < @cell_count() and (old self).is_due(cell) }
+  claim every cell: Int {
+    @is_due(cell) == ((old self).is_due(cell) and result != cell)
+  }
+
+  if @left == 0 { return none }
+  @left -= 1
+  @cells[@left]
+}
+
+// Makes sure that a cell isn't due.
+pub fn Agenda.skip(edit self, cell: Size) {
+  require cell < @cell_count()
+  claim @left <= old @left
+  claim every other: Int {
+    @is_due(other) == ((old self).is_due(other) and other != cell)
+  }
+
+  if @turns[cell] >= @left { return }
+  @swap(cell, @cells[@left - 1])
+  @left -= 1
+}
+
+// Gives each of two cells the other's turn.
+pub fn Agenda.swap(edit self, a: Size, b: Size) {
+  require a < @cell_count() and b < @cell_count()
+  claim @left == old @left
+  claim every cell: Int { @is_due(swapped(cell, a, b)) == (old self).is_due(cell) }
+
+  @cells.swap(@turns[a], @turns[b])
+  @turns.swap(a, b)
+}
+
+// Where a cell's contents are, after two cells have changed places.
+pub spec fn swapped(cell: Int, a: Int, b: Int) -> Int {
+  if cell == a { b } else if cell == b { a } else { cell }
+}
