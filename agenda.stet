@@ -3,20 +3,23 @@
 // Every cell has a turn, and the turns are taken from the last to the first. So one number says
 // which cells are still due, and starting again only has to set that.
 
+// This isn't a Size, since the limits don't say that the slots and the queue together fit in one.
+pub type Index = Int where it >= 0
+
 pub type Agenda {
   // The cell for each turn.
-  cells: List<Size>,
+  cells: List<Index>,
   // The turn for each cell.
-  turns: List<Size>,
+  turns: List<Index>,
   // The number of cells that are due.
-  pub readonly left: Size,
+  pub readonly left: Index,
 } where turns.size == cells.size and left <= cells.size
   claim every turn, cell in @cells { cell < @turns.size and @turns[cell] == turn }
   claim every cell, turn in @turns { turn < @cells.size and @cells[turn] == cell }
   claim every method { @cell_count() == (old self).cell_count() }
 
 // No cell is due yet.
-pub fn Agenda.new(cell_count: Size) -> Agenda {
+pub fn Agenda.new(cell_count: Index) -> Agenda {
   claim result.cell_count() == cell_count and result.left == 0
 
   Agenda {
@@ -39,7 +42,7 @@ pub fn Agenda.restart(edit self) {
 }
 
 // Takes one of the cells that are due, if there are any.
-pub fn Agenda.next(edit self) -> Size? {
+pub fn Agenda.next(edit self) -> Index? {
   claim (result is none) == (old @left == 0) and @left == max(old @left - 1, 0)
   claim if result is some(cell) { cell < @cell_count() and (old self).is_due(cell) }
   claim every cell: Int {
@@ -52,7 +55,7 @@ pub fn Agenda.next(edit self) -> Size? {
 }
 
 // Makes sure that a cell isn't due.
-pub fn Agenda.skip(edit self, cell: Size) {
+pub fn Agenda.skip(edit self, cell: Index) {
   require cell < @cell_count()
   claim @left <= old @left
   claim every other: Int {
@@ -65,7 +68,7 @@ pub fn Agenda.skip(edit self, cell: Size) {
 }
 
 // Gives each of two cells the other's turn.
-pub fn Agenda.swap(edit self, a: Size, b: Size) {
+pub fn Agenda.swap(edit self, a: Index, b: Index) {
   require a < @cell_count() and b < @cell_count()
   claim @left == old @left
   claim every cell: Int { @is_due(swapped(cell, a, b)) == (old self).is_due(cell) }

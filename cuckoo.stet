@@ -6,8 +6,10 @@
 // chain of moves would never end, its entry is parked in the queue, until a removal may have made
 // room for it.
 //
-// A step is a look at one slot or queued entry, the storing or removal of the caller's entry, or
-// one move. None of those has a loop.
+// A sweep goes through the entries, by visiting one slot or cell of the queue in each call.
+//
+// A step is a look at one slot or queued entry, the storing or removal of the caller's entry, one
+// move, or a call of a sweep. None of those has a loop, except over the table's sweeps.
 
 pub module
 
@@ -25,6 +27,7 @@ import ./proofs/walk { Walk }
 import ./queue { Queue }
 import ./slots { Entry, Probe, Slots }
 import ./steps { has_taken, writes }
+import ./sweeps { Sweeps }
 
 pub data Limits {
   // At best half of them can be filled, so allow three for each key.
@@ -40,6 +43,9 @@ pub fn Limits.max_lookup_steps(self) -> Int { 2 + @queue_capacity }
 
 // The ceiling for every call: a lookup, a change to one entry, and then the moves.
 pub fn Limits.max_steps(self) -> Int { @max_lookup_steps() + 1 + @moves_per_call }
+
+// The most calls of `continue_sweep` that a sweep needs, counting the one that says it's finished.
+pub fn Limits.max_sweep_calls(self) -> Int { @slots + @queue_capacity + 1 }
 
 // A chain ends by itself within this many moves, unless keys are added or removed meanwhile.
 fn Limits.max_chain_moves(self) -> Int { 12 * @slots + 32 }
@@ -58,6 +64,18 @@ QueueFull is Shown {
   fn text(self) -> Text { "the table's queue has no room" }
 }
 
+pub type Found<K: Plain, V: Plain> = entry(K, V) | nothing | finished
+
+// What one call of a sweep found, and the steps that it took.
+pub data SweepAnswer<K: Plain, V: Plain> { found: Found<K, V>, steps: Int }
+
+// The table wasn't made with a sweep of this number.
+pub data NoSuchSweep { sweep: Int }
+
+NoSuchSweep is Shown {
+  fn text(self) -> Text { "the table has no sweep {@sweep}" }
+}
+
 // It's unique because an accidental copy would allocate, and take time for every slot.
 pub unique type Table<K: Hashed, V: Plain> {
   pub readonly limits: Limits,
@@ -65,13 +83,16 @@ pub unique type Table<K: Hashed, V: Plain> {
   pub readonly size: Int,
   slots: Slots<K, V>,
   queue: Queue<K, V>,
+  sweeps: Sweeps,
   // Whether a key has been removed, or a chain cut short, since the parked entries last had a try.
   is_retry_due: Bool = false,
   // The chains that have been started ahead of that retry.
   retry_delay: Int = 0,
-}
+} where sweeps.cell_count == queue.entries.capacity() + slots.count()
   claim @slots.count() == @limits.slots and @queue.entries.capacity() == @limits.queue_capacity
-  claim every method { @limits == old @limits }
+  claim every method {
+    @limits == old @limits and @sweep_count() == (old self).sweep_count()
+  }
 
   // So the size never wraps. It's kept with wrapping operators only because an importer's
   // `must not panic` would reject a guard that takes this claim to prove.
@@ -88,7 +109,8 @@ pub unique type Table<K: Hashed, V: Plain> {
 
 // Reserves all the memory that the table will ever use. This is the one call with no ceiling, so
 // make it at startup. The seed chooses the keys' slots, and the same seed repeats a run exactly.
-pub fn Table.new(limits: Limits, seed: u64 = 0) -> Table<K, V> {
+// `sweeps` is how many sweeps can be under way at once, and they're numbered from 0.
+pub fn Table.new(limits: Limits, seed: u64 = 0, sweeps: Size = 0) -> Table<K, V> {
   claim result.limits == limits and result.size == 0 and result.queued() == 0
   claim every key: K { result.value_of(key) is none }
   claim terminates
@@ -98,6 +120,7 @@ pub fn Table.new(limits: Limits, seed: u64 = 0) -> Table<K, V> {
     size: 0,
     slots: Slots.new(limits.slots, seed),
     queue: Queue.new(limits.queue_capacity),
+    sweeps: Sweeps.new(sweeps, limits.queue_capacity + limits.slots),
   }
 }
 
@@ -114,6 +137,9 @@ pub fn Table.queued(self) -> Size { @queue.entries.size }
 // The number of queued entries whose chains were found to be endless, or were cut short. It leaves
 // out any that are being tried again.
 pub fn Table.parked(self) -> Size { @queue.parked }
+
+// The number of sweeps that were asked for at startup.
+pub fn Table.sweep_count(self) -> Size { @sweeps.count() }
 
 // The value that `get` finds, for use in claims.
 pub spec fn Table.value_of(self, key: K) -> V? { @slots.get(key) else @queue.get(key) }
@@ -213,6 +239,31 @@ pub inline fn Table.advance(edit self) -> Int {
   if @queued() > 0 { return @make_moves() }
   (@is_retry_due, @retry_delay) = (false, 0)
   0
+}
+
+// Starts a sweep of the keys that are in the table now, even if it was already under way, and
+// returns the steps that it took.
+pub fn Table.start_sweep(edit self, sweep: Int) -> Int fails NoSuchSweep {
+  claim terminates
+  claim never allocates
+  claim never frees
+
+  if not @sweeps.has(sweep) { fail NoSuchSweep { sweep } }
+  @sweeps.restart(sweep)
+  1
+}
+
+// Takes a sweep forward. Each key that was in the table at its start comes once, with the value
+// that it has now, unless it's removed first. A sweep that was never started has finished.
+pub fn Table.continue_sweep(edit self, sweep: Int) -> SweepAnswer<K, V> fails NoSuchSweep {
+  claim terminates
+  claim never allocates
+  claim never frees
+
+  if not @sweeps.has(sweep) { fail NoSuchSweep { sweep } }
+  cell = @sweeps.next(sweep) else return SweepAnswer { found: :finished, steps: 1 }
+  entry = @entry_in(cell) else return SweepAnswer { found: :nothing, steps: 1 }
+  SweepAnswer { found: :entry(entry.key, entry.value), steps: 1 }
 }
 
 // This is apart from `advance` so that only the test for an empty queue has to be inlined.
@@ -336,7 +387,7 @@ inline fn Table.erase(edit self, probe: Probe<K>) -> Answer<V> {
   search = @search(probe)
   match search.place {
     :in_slot(slot) => @slots.clear(probe, slot)
-    :in_queue(position) => @queue.remove(position)
+    :in_queue(position) => dequeue(edit @queue, edit @sweeps, position)
     :absent => return Answer { value: none, steps: search.steps }
   }
 
@@ -358,9 +409,11 @@ inline fn Table.add(edit self, probe: Probe<K>, value: V) {
 
   slot = if @slots.is_free(probe.lower) { probe.lower } else { probe.upper }
   if @slots.is_free(slot) {
+    @sweeps.skip(@cell_for(slot))
     _ = @slots.put(probe, slot, value)
     proof filling_keeps_parking(old @slots, @queue, @slots, probe, slot)
   } else {
+    @sweeps.skip(@queue.entries.cell_for(@queued()))
     @queue.push(Entry { key: probe.key, value })
   }
 
@@ -412,10 +465,34 @@ inline fn Table.move_head(edit self, probe: Probe<K>) {
   claim @queue.chain.moves == old @queue.chain.moves + 1
     or @queued() - @parked() < (old self).queued() - (old self).parked()
 
-  match @slots.put(probe, probe.slot(@queue.next_half()), @queue.head().value) {
+  slot = probe.slot(@queue.next_half())
+  @sweeps.swap(@queue.entries.cell_for(@queue.parked), @cell_for(slot))
+  match @slots.put(probe, slot, @queue.head().value) {
     some(displaced) => @queue.replace_head(displaced)
-    none => @queue.remove(@queue.parked)
+    none => dequeue(edit @queue, edit @sweeps, @queue.parked)
   }
 
   proof move_makes_progress(old @slots, old @queue, @slots, @queue)
+}
+
+// Removing a queued entry moves another into its cell, and the sweeps have to follow that one.
+inline fn dequeue<K: Hashed, V: Plain>(
+  edit queue: Queue<K, V>,
+  edit sweeps: Sweeps,
+  position: Size,
+) {
+  require position < queue.entries.size and queue.entries.capacity() <= sweeps.cell_count
+
+  sweeps.swap(queue.entries.cell_for(position), queue.entries.cell_for(queue.filler_for(position)))
+  queue.remove(position)
+}
+
+// The number that sweeps know a slot by. The queue's cells come first.
+inline fn Table.cell_for(self, slot: Size) -> Int { @queue.entries.capacity() + slot }
+
+inline fn Table.entry_in(self, cell: Int) -> Entry<K, V>? {
+  require 0 <= cell < @sweeps.cell_count
+
+  if cell < @queue.entries.capacity() { return @queue.entries.in_cell(cell) }
+  @slots.occupant(cell - @queue.entries.capacity())
 }

@@ -25,6 +25,7 @@ pub type Queue<K: Hashed, V: Plain> {
 
 pub fn Queue.new(capacity: Size) -> Queue<K, V> {
   require capacity > 0
+  claim result.entries.capacity() == capacity
 
   Queue { entries: Ring.new(capacity), parked: 0, chain: Chain.new() }
 }
@@ -153,8 +154,14 @@ pub fn Queue.unpark(edit self) {
   @parked = 0
 }
 
-// Fills the gap from one end, since closing it would take a step for each entry. No waiting entry
-// ever moves further from the head.
+// The position of the entry that would take a removed one's cell. It's at one end, since closing
+// the gap would take a step for each entry. No waiting entry ever moves further from the head.
+pub fn Queue.filler_for(self, position: Size) -> Size {
+  require position < @entries.size
+
+  if position > @parked { @entries.size - 1 } else { 0 }
+}
+
 pub fn Queue.remove(edit self, position: Size) {
   require position < @entries.size
   spec key = (old @entries).at(position).key
@@ -168,13 +175,12 @@ pub fn Queue.remove(edit self, position: Size) {
     if @is_parked(other) { (old self).is_parked(other) }
   }
 
+  @entries.set(position, @entries.at(@filler_for(position)))
   if position > @parked {
-    @entries.set(position, @entries.at(@entries.size - 1))
     @entries.drop_last()
     return
   }
 
   if position == @parked { @chain = Chain.new() } else { @parked -= 1 }
-  @entries.set(position, @entries.at(0))
   @entries.drop_first()
 }

@@ -60,7 +60,18 @@ pub fn Ring.drop_last(edit self) {
   @size -= 1
 }
 
-fn Ring.cell_for(self, position: Size) -> Int {
+// The item in a cell, if it's in use.
+pub fn Ring.in_cell(self, cell: Size) -> T? {
+  require cell < @capacity()
+
+  position = if cell >= @front { cell - @front } else { cell + @cells.size - @front }
+  if position < @size { @at(position) } else { none }
+}
+
+// An item keeps its cell when its position changes.
+pub fn Ring.cell_for(self, position: Size) -> Size {
+  require position <= @capacity()
+
   cell = @front + position
   if cell < @cells.size { cell } else { cell - @cells.size }
 }

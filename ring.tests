@@ -22,5 +22,8 @@ test "a ring agrees with a list" (capacity: Capacity, calls: List<Call>) {
     }
 
     expect List.filled_by(ring.size, position => ring.at(position)) == model
+    for position in 0..capacity {
+      expect ring.in_cell(ring.cell_for(position)) == model.get(position)
+    }
   }
 }

@@ -78,7 +78,7 @@ pub fn Slots.new(count: SlotCount, seed: u64) -> Slots<K, V> {
   Slots { cells, tags: List.filled(count, empty_tag), layout }
 }
 
-pub spec fn Slots.count(self) -> Int { @tags.size }
+pub fn Slots.count(self) -> Int { @tags.size }
 
 // Whether every key has the same two slots in both.
 pub spec fn Slots.has_layout_of(self, other: Slots<K, V>) -> Bool { @layout == other.layout }
@@ -172,7 +172,9 @@ pub inline fn Slots.put(edit self, probe: Probe<K>, slot: Size, value: V) -> Ent
   displaced
 }
 
-inline fn Slots.occupant(self, slot: Size) -> Entry<K, V>? {
+pub inline fn Slots.occupant(self, slot: Size) -> Entry<K, V>? {
+  require slot < @tags.size
+
   if @is_free(slot) { return none }
   if @cells[slot] is :used(key, value) { Entry { key, value } } else { none }
 }

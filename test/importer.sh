@@ -24,10 +24,18 @@ Sensor is Hashed {
 }
 
 fn main() -> u8 {
-  var readings = Table<Sensor, F32>.new(Limits { slots: 30 })
+  var readings = Table<Sensor, F32>.new(Limits { slots: 30 }, sweeps: 1)
   sensor = Sensor { bus: 1, channel: 7 }
   _ = readings.insert(sensor, 20.5) catch _ { return 1 }
   _ = readings.advance()
+  _ = readings.start_sweep(0) catch _ { return 1 }
+  var has_come = false
+  for _ in 0..readings.limits.max_sweep_calls() {
+    answer = readings.continue_sweep(0) catch _ { return 1 }
+    if answer.found is :entry(key, value) { has_come = key == sensor and value == 20.5 }
+  }
+
+  if not has_come { return 1 }
   if readings.get(sensor).value == 20.5 and readings.remove(sensor).value == 20.5 { 0 } else { 1 }
 }
 END
