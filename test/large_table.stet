@@ -1,4 +1,5 @@
-// Fills a table with a million keys, replaces them all one at a time, and then empties it.
+// Fills a table with a million keys, replaces them all one at a time, and then empties it. In a
+// second table, it replaces each key when a sweep hands it over.
 
 import cuckoo { Answer, Limits, Table }
 
@@ -13,7 +14,7 @@ fn confirm(answer: Answer<Int>, expected: Int?) {
   if answer.steps > limits.max_steps() { panic("a call took too many steps") }
 }
 
-fn main() {
+fn replace_in_order() {
   var table = Table<Int, Int>.new(limits)
   for serial in 0..key_count { confirm(table.insert(key_for(serial), serial), none) }
 
@@ -25,4 +26,33 @@ fn main() {
   for serial in 0..key_count { confirm(table.get(key_for(serial)), none) }
   for serial in key_count..2 * key_count { confirm(table.remove(key_for(serial)), serial) }
   if table.size != 0 or table.queued() != 0 { panic("the table isn't empty") }
+}
+
+fn replace_by_sweeping() {
+  var table = Table<Int, Int>.new(limits, sweeps: 2)
+  for serial in 0..key_count { confirm(table.insert(key_for(serial), serial), none) }
+
+  for sweep in 0..2 { _ = table.start_sweep(sweep) }
+  var replaced = 0
+  for _ in 1..limits.max_sweep_calls() {
+    :entry(key, serial) = table.continue_sweep(0).found else continue
+    if serial >= key_count { panic("a sweep handed over a new key") }
+    confirm(table.remove(key), serial)
+    confirm(table.insert(key_for(key_count + serial), key_count + serial), none)
+    replaced += 1
+  }
+
+  if replaced != key_count { panic("a sweep left out a key") }
+  for _ in 1..limits.max_sweep_calls() {
+    if table.continue_sweep(1).found is :entry(_, _) { panic("a sweep handed over a new key") }
+  }
+
+  for sweep in 0..2 {
+    if table.continue_sweep(sweep).found is not :finished { panic("a sweep didn't finish") }
+  }
+}
+
+fn main() {
+  replace_in_order()
+  replace_by_sweeping()
 }

@@ -25,5 +25,6 @@ with tempfile.TemporaryDirectory() as folder:
         sys.exit("huge pages couldn't be turned off")
 
     # Each case has its own process, so that it can't be given pages that another has used.
-    codes = [subprocess.run([program, case]).returncode for case in CASES]
+    runs = [[program, case, sweeps] for case in CASES for sweeps in ("0", "2")]
+    codes = [subprocess.run(run).returncode for run in runs]
     sys.exit(1 if any(codes) else 0)

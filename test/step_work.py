@@ -3,6 +3,7 @@
 
 Each kind of call is made on a small table and on a large one, and `stet eval --cost` counts its
 work exactly. The counts have to be equal, apart from the longer search of the longer queue.
+That's done once on tables without sweeps, and once with two sweeps under way.
 """
 
 import json
@@ -15,7 +16,7 @@ SIZES = (4, 100)
 HELPERS = """
 fn unqueued(n: Int) -> Table<Pinned, Int> {
   limits = Limits { slots: 256 * n, queue_capacity: 2 * n + 2, moves_per_call: 1 }
-  var table = Table<Pinned, Int>.new(limits)
+  var table = Table<Pinned, Int>.new(limits, sweeps: sweep_count)
   _ = lay_chain(edit table, n)
   crowd(edit table, 110, 2)
   crowd(edit table, 115, 2)
@@ -42,6 +43,14 @@ fn overlong(n: Int) -> Table<Pinned, Int> {
     table.queue.replace_head(Entry { key, value: 0 })
   }
   table
+}
+fn start_sweeps(edit table: Table<Pinned, Int>) {
+  for sweep in 0..table.sweep_count() { _ = table.start_sweep(sweep) }
+}
+fn sweep_to(edit table: Table<Pinned, Int>, cell: Int) {
+  start_sweeps(edit table)
+  var ahead = copy table.sweeps
+  while ahead.next(0) is some(next) and next != cell { _ = table.continue_sweep(0) }
 }
 fn enqueue(edit table: Table<Pinned, Int>, key: Pinned) {
   _ = table.store(table.slots.probe(key), 0)
@@ -93,49 +102,67 @@ for entry, position in {"first": "0", "second": "1", "head": "n", "waiting": "n 
     CASES[f"replace the {entry} entry"] = (setup, "t.insert(key, 1).steps", "...")
     CASES[f"remove the {entry} entry"] = (setup, "t.remove(key).steps", after_removal)
 
+SWEEP = "t.continue_sweep(0).steps"
+SWEEP_CASES = {
+    name: (f"{setup}; start_sweeps(edit t)", call, changes)
+    for name, (setup, call, changes) in CASES.items()
+}
+SWEEP_CASES["start a sweep"] = (BUSY, "t.start_sweep(0)", "...")
+SWEEP_CASES["continue a finished sweep"] = (BUSY, SWEEP, "...")
+for place, cell in {
+    "a full slot": "t.cell_for(t.slots.probe(pinned(110, 110)).lower)",
+    "an empty slot": "t.cell_for(t.slots.probe(pinned(120, 120)).lower)",
+    "a queued entry": "t.queue.entries.cell_for(n)",
+    "an empty cell of the queue": "t.queue.entries.cell_for(t.queued())",
+}.items():
+    setup = f"{BUSY}; cell = {cell}; sweep_to(edit t, cell)"
+    SWEEP_CASES[f"sweep {place}"] = (setup, SWEEP, "...")
 
-def run_cases():
+
+def run_cases(cases, sweep_count):
     """Runs each case at each size, first without its call and then with it."""
     lines = [
         f"n = each{SIZES}; {setup}; steps = if each(false, true) {{ {call} }} else {{ 0 }}; "
         "[steps, t.size, t.queued(), t.parked()]"
-        for setup, call, _ in CASES.values()
+        for setup, call, _ in cases.values()
     ]
     command = ["stet", "eval", "cuckoo.stet", "--cost", "--json"]
-    output = subprocess.check_output(command, input=HELPERS + "\n".join(lines), text=True)
-    return json.loads(output)["lines"][-len(CASES) :]
+    source = f"const sweep_count = {sweep_count}{HELPERS}" + "\n".join(lines)
+    output = subprocess.check_output(command, input=source, text=True)
+    return json.loads(output)["lines"][-len(cases) :]
 
 
-def steps_and_work(name, skipped, called):
+def steps_and_work(name, expected_changes, skipped, called):
     _, *before = json.loads(skipped["results"][-1])
     steps, *after = json.loads(called["results"][-1])
     changes = ["+" if new > old else "-" if new < old else "." for old, new in zip(before, after)]
-    if "".join(changes) != CASES[name][2]:
+    if "".join(changes) != expected_changes:
         sys.exit(f"{name}: the counters went from {before} to {after}")
     return steps, called["work"] - skipped["work"]
 
 
-def main():
+def check(cases, sweep_count):
     small, large = {}, {}
-    for name, line in zip(CASES, run_cases(), strict=True):
+    for name, line in zip(cases, run_cases(cases, sweep_count), strict=True):
         runs = line["cases"]
         if [run["ending"] for run in runs] != ["finished"] * 4:
             sys.exit(f"{name} didn't run: {line}")
-        small[name] = steps_and_work(name, *runs[:2])
-        large[name] = steps_and_work(name, *runs[2:])
+        small[name] = steps_and_work(name, cases[name][2], *runs[:2])
+        large[name] = steps_and_work(name, cases[name][2], *runs[2:])
 
     work_per_look = small["get the second entry"][1] - small["get the first entry"][1]
     if work_per_look <= 0:
         sys.exit("a look at the queue took no work, so nothing is being counted")
 
     problems = []
-    for name in CASES:
+    for name in cases:
         (small_steps, small_work), (large_steps, large_work) = small[name], large[name]
         expected = small_work + (large_steps - small_steps) * work_per_look
         if large_work != expected:
             problems.append(f"{name}: {large_work} units of work, where its steps allow {expected}")
     if problems:
-        sys.exit("\n".join(problems))
+        sys.exit("\n".join([f"With {sweep_count} sweeps:", *problems]))
 
 
-main()
+check(CASES, 0)
+check(SWEEP_CASES, 2)
