@@ -1,8 +1,9 @@
 // Times a control loop's table of tracks, for two kinds of key and at three sizes.
 //
 // Each cycle looks up 60 keys that are held and 10 that aren't, replaces 10 values, removes 10
-// keys, inserts 10 new ones, and advances once. Pass a kind and a size, as in `address 50000`, to
-// run just that load.
+// keys, inserts 10 new ones, and advances once. Each load runs without sweeps, and then with two.
+// Those start again in every cycle, which is when they cost the other calls most. Pass a kind, a
+// size and a number of sweeps, as in `address 50000 2`, to run just that load.
 
 import cuckoo { Limits, Table }
 import random
@@ -76,6 +77,8 @@ inline fn run_cycle<K: Hashed, V: Reading>(
   value: V,
   lap: fn(),
 ) -> u64 {
+  for sweep in 0..table.sweep_count() { _ = table.start_sweep(sweep) }
+
   var total: u64 = 0
   for key in cycle.held {
     answer = table.get(key)
@@ -122,12 +125,34 @@ fn slowest_of(rarity: Int, calls_by_ns: [Int]) -> Int {
   0
 }
 
+// The mean time of a sweep's calls, over at least ten million of them.
+fn time_sweeps<K: Hashed, V: Reading>(edit table: Table<K, V>) -> F64 {
+  sweep_count = 10_000_000.ceil_div(table.limits.max_sweep_calls())
+  start = FineClock.nanos()
+  var calls = 0, entries = 0, total: u64 = 0
+  for _ in 0..sweep_count {
+    _ = table.start_sweep(0)
+    loop {
+      calls += 1
+      match table.continue_sweep(0).found {
+        :entry(_, value) => (entries, total) = (entries + 1, total | value.weight())
+        :nothing => {}
+        :finished => break
+      }
+    }
+  }
+
+  if entries != sweep_count * table.size or total == 0 { panic("a sweep went wrong") }
+  F64(FineClock.nanos() - start) / F64(calls)
+}
+
 fn measure<K: Hashed, V: Reading>(
   key_count: Size,
+  sweeps: Size,
   take key_for: fn(Int) -> K,
   value_for: fn(Int) -> V,
 ) -> Text {
-  var table = Table<K, V>.new(Limits { slots: 3 * key_count })
+  var table = Table<K, V>.new(Limits { slots: 3 * key_count }, sweeps: sweeps)
   held = List.filled_by(key_count, serial => key_for(serial))
   for serial, key in held { _ = table.insert(key, value_for(serial)) }
 
@@ -157,24 +182,28 @@ fn measure<K: Hashed, V: Reading>(
   median = batch_times.sorted()[batch_count / 2]
   mean_ns = F64(median) / F64(cycles_per_batch * calls_per_cycle)
   tail = [2, 100, 1000, 10_000].map(rarity => "{slowest_of(rarity, calls_by_ns)}".pad_start(8))
-  "{mean_ns.to_fixed(1).pad_start(8)}{tail.join("")}  {total}"
+  sweep_ns = if sweeps > 0 { time_sweeps(edit table).to_fixed(1) } else { "" }
+  "{mean_ns.to_fixed(1).pad_start(8)}{tail.join("")}{sweep_ns.pad_start(8)}  {total}"
+}
+
+fn measure_kind(kind: Str, key_count: Size, sweeps: Size) -> Text {
+  if kind == "integer" { return measure(key_count, sweeps, integer_for, n => u64(n)) }
+  measure(key_count, sweeps, address_for, n => Track { updates: u64(n), x: 1.0, y: 2.0, z: F64(n) })
 }
 
 fn main() {
-  Console.print("ns for each call     mean  median     99%   99.9%  99.99%  sum of the answers")
+  Console.print("ns for each call  sweeps    mean  median     99%   99.9%  99.99%   sweep  answers")
   for kind in ["integer", "address"] {
     for key_count in [1000, 50_000, 1_000_000] {
-      if Env.args() is [only_kind, only_count] {
-        if only_kind != kind or only_count.to_int() != key_count { continue }
-      }
+      for sweeps in [0, 2] {
+        if Env.args() is [only_kind, only_count, only_sweeps] {
+          if only_kind != kind or only_count.to_int() != key_count { continue }
+          if only_sweeps.to_int() != sweeps { continue }
+        }
 
-      row = if kind == "integer" {
-        measure(key_count, integer_for, n => u64(n))
-      } else {
-        measure(key_count, address_for, n => Track { updates: u64(n), x: 1.0, y: 2.0, z: F64(n) })
+        load = "{kind} {key_count.with_commas().pad_start(9)}      {sweeps}"
+        Console.print("{load}{measure_kind(kind, key_count, sweeps)}")
       }
-
-      Console.print("{kind} {key_count.with_commas().pad_start(9)}{row}")
     }
   }
 }
