@@ -71,7 +71,7 @@ pub fn Agenda.skip(edit self, cell: Index) {
 pub fn Agenda.swap(edit self, a: Index, b: Index) {
   require a < @cell_count() and b < @cell_count()
   claim @left == old @left
-  claim every cell: Int { @is_due(swapped(cell, a, b)) == (old self).is_due(cell) }
+  claim every cell: Int { @is_due(cell) == (old self).is_due(swapped(cell, a, b)) }
 
   @cells.swap(@turns[a], @turns[b])
   @turns.swap(a, b)

@@ -64,10 +64,14 @@ QueueFull is Shown {
   fn text(self) -> Text { "the table's queue has no room" }
 }
 
-pub type Found<K: Plain, V: Plain> = entry(K, V) | nothing | finished
+pub type Found<K: Hashed, V: Plain> = entry(K, V) | nothing | finished
 
 // What one call of a sweep found, and the steps that it took.
-pub data SweepAnswer<K: Plain, V: Plain> { found: Found<K, V>, steps: Int }
+pub data SweepAnswer<K: Hashed, V: Plain> { found: Found<K, V>, steps: Int }
+
+pub spec fn SweepAnswer.hands_over(self, key: K) -> Bool {
+  @found is :entry(found, _) and found == key
+}
 
 // The table wasn't made with a sweep of this number.
 pub data NoSuchSweep { sweep: Int }
@@ -113,6 +117,7 @@ pub unique type Table<K: Hashed, V: Plain> {
 pub fn Table.new(limits: Limits, seed: u64 = 0, sweeps: Size = 0) -> Table<K, V> {
   claim result.limits == limits and result.size == 0 and result.queued() == 0
   claim every key: K { result.value_of(key) is none }
+  claim result.sweep_count() == sweeps and every sweep: Int { result.calls_to_finish(sweep) == 1 }
   claim terminates
 
   Table {
@@ -162,6 +167,37 @@ pub spec fn Table.is_best_arranged(self) -> Bool {
   }
 }
 
+// Whether a sweep has yet to hand over this key. It's for use in claims.
+pub spec fn Table.owes(self, sweep: Int, key: K) -> Bool {
+  claim if result { @value_of(key) is not none }
+
+  @cell_of(key) is some(cell) and @sweeps.is_due(sweep, cell)
+}
+
+// The most calls that a sweep still needs, counting the one that says it's finished. It's for use
+// in claims.
+pub spec fn Table.calls_to_finish(self, sweep: Int) -> Int {
+  claim 1 <= result <= @limits.slots + @limits.queue_capacity + 1
+
+  @sweeps.left(sweep) + 1
+}
+
+// Whether each sweep owes the keys that it did, less any that have gone, and is no further from its
+// finish. It's for use in claims.
+pub spec fn Table.carries_sweeps_from(self, before: Table<K, V>) -> Bool {
+  every sweep: Int {
+    @calls_to_finish(sweep) <= before.calls_to_finish(sweep) and every key: K {
+      @owes(sweep, key) == (before.owes(sweep, key) and @value_of(key) is not none)
+    }
+  }
+}
+
+// Whether nothing but this one sweep has changed. It's for use in claims.
+pub spec fn Table.differs_only_in(self, sweep: Int, before: Table<K, V>) -> Bool {
+  identical(self, Table { ..before, sweeps: @sweeps })
+    and @sweeps.differs_only_in(sweep, before.sweeps)
+}
+
 // Finds a key's value, wherever its entry is. It makes no moves.
 pub inline fn Table.get(self, key: K) -> Answer<V> {
   claim identical(result.value, @value_of(key))
@@ -191,6 +227,7 @@ pub inline fn Table.insert(edit self, key: K, value: V) -> Answer<V> fails Queue
     other == key or identical(@value_of(other), (old self).value_of(other))
   }
 
+  claim @carries_sweeps_from(old self)
   claim if previous is not none { @moves_left() <= (old self).moves_left() }
   claim if succeeds { 1 <= result.steps <= @limits.max_steps() }
   claim if fails QueueFull { steps } { 1 <= steps <= @limits.max_lookup_steps() }
@@ -210,6 +247,7 @@ pub inline fn Table.remove(edit self, key: K) -> Answer<V> {
     other == key or identical(@value_of(other), (old self).value_of(other))
   }
 
+  claim @carries_sweeps_from(old self)
   claim if result.value is none { @moves_left() <= (old self).moves_left() }
   claim 1 <= result.steps <= @limits.max_steps()
   claim terminates
@@ -230,6 +268,7 @@ pub inline fn Table.advance(edit self) -> Int {
     settled_table_is_best(self)
   }
 
+  claim @carries_sweeps_from(old self)
   claim @moves_left() + result <= (old self).moves_left()
   claim 0 <= result <= @limits.moves_per_call
   claim terminates
@@ -244,6 +283,13 @@ pub inline fn Table.advance(edit self) -> Int {
 // Starts a sweep of the keys that are in the table now, even if it was already under way, and
 // returns the steps that it took.
 pub fn Table.start_sweep(edit self, sweep: Int) -> Int fails NoSuchSweep {
+  claim fails == (sweep < 0 or sweep >= @sweep_count())
+  claim if fails { identical(self, old self) } else { @differs_only_in(sweep, old self) }
+  claim if succeeds {
+    every key: K { @owes(sweep, key) == (@value_of(key) is not none) }
+  }
+
+  claim if succeeds { result == 1 }
   claim terminates
   claim never allocates
   claim never frees
@@ -256,6 +302,28 @@ pub fn Table.start_sweep(edit self, sweep: Int) -> Int fails NoSuchSweep {
 // Takes a sweep forward. Each key that was in the table at its start comes once, with the value
 // that it has now, unless it's removed first. A sweep that was never started has finished.
 pub fn Table.continue_sweep(edit self, sweep: Int) -> SweepAnswer<K, V> fails NoSuchSweep {
+  claim fails == (sweep < 0 or sweep >= @sweep_count())
+  claim if fails { identical(self, old self) } else { @differs_only_in(sweep, old self) }
+  claim if succeeds and result.found is :entry(key, value) {
+    (old self).owes(sweep, key) and identical(@value_of(key), some(value))
+  }
+
+  claim if succeeds {
+    every key: K {
+      @owes(sweep, key) == ((old self).owes(sweep, key) and not result.hands_over(key))
+    }
+  }
+
+  claim if succeeds and result.found is :finished {
+    every key: K { not @owes(sweep, key) }
+  }
+
+  claim if succeeds {
+    (result.found is :finished) == ((old self).calls_to_finish(sweep) == 1)
+  }
+
+  claim @calls_to_finish(sweep) == max((old self).calls_to_finish(sweep) - 1, 1)
+  claim if succeeds { result.steps == 1 }
   claim terminates
   claim never allocates
   claim never frees
@@ -271,12 +339,14 @@ fn Table.make_moves(edit self) -> Size {
   claim every key: K { identical(@value_of(key), (old self).value_of(key)) }
   claim @size == old @size and @queued() <= (old self).queued()
   claim if result < @limits.moves_per_call { @parked() == @queued() and not @is_retry_due }
+  claim @carries_sweeps_from(old self)
   claim @moves_left() + result <= (old self).moves_left()
   claim result <= @limits.moves_per_call
 
   var moves: Size = 0
   while moves < @limits.moves_per_call {
     invariant @moves_left() + moves <= (old self).moves_left()
+    invariant @carries_sweeps_from(old self)
 
     @choose_head()
     if not @queue.has_head() { break }
@@ -351,6 +421,7 @@ inline fn Table.store(edit self, probe: Probe<K>, value: V) -> Answer<V> fails Q
     other == probe.key or identical(@value_of(other), (old self).value_of(other))
   }
 
+  claim @carries_sweeps_from(old self)
   claim if previous is not none { @moves_left() == (old self).moves_left() }
   claim @queue.chain.moves == old @queue.chain.moves
   claim if succeeds { 1 <= result.steps <= 3 + @limits.queue_capacity }
@@ -379,6 +450,7 @@ inline fn Table.erase(edit self, probe: Probe<K>) -> Answer<V> {
     other == probe.key or identical(@value_of(other), (old self).value_of(other))
   }
 
+  claim @carries_sweeps_from(old self)
   claim if result.value is none { identical(self, old self) }
   claim @queue.chain.moves == old @queue.chain.moves or (old @queue).is_head(probe.key)
   claim 1 <= result.steps <= 3 + @limits.queue_capacity
@@ -402,6 +474,7 @@ inline fn Table.add(edit self, probe: Probe<K>, value: V) {
   require @has_room()
   proved require probe == @slots.probe(probe.key) and @value_of(probe.key) is none
   claim writes() == 1
+  claim @carries_sweeps_from(old self)
   claim identical(@value_of(probe.key), some(value)) and @size == old @size + 1
   claim every other: K {
     other == probe.key or identical(@value_of(other), (old self).value_of(other))
@@ -430,6 +503,7 @@ inline fn Table.choose_head(edit self) {
   }
 
   claim @queue.has_head() or not @is_retry_due
+  claim @carries_sweeps_from(old self)
   claim @moves_left() <= (old self).moves_left()
 
   // Keys that keep being replaced can lead a chain on for ever without its repeating a move. That
@@ -460,6 +534,7 @@ inline fn Table.move_head(edit self, probe: Probe<K>) {
   claim every key: K { identical(@value_of(key), (old self).value_of(key)) }
   claim @queued() <= (old self).queued()
   claim @moves_left() < (old self).moves_left()
+  claim @carries_sweeps_from(old self)
 
   // The move is counted, unless it ends the chain.
   claim @queue.chain.moves == old @queue.chain.moves + 1
@@ -490,8 +565,18 @@ inline fn dequeue<K: Hashed, V: Plain>(
 // The number that sweeps know a slot by. The queue's cells come first.
 inline fn Table.cell_for(self, slot: Size) -> Int { @queue.entries.capacity() + slot }
 
+spec fn Table.cell_of(self, key: K) -> Int? {
+  if @slots.slot_of(key) is some(slot) {
+    @queue.entries.capacity() + slot
+  } else {
+    @queue.cell_of(key)
+  }
+}
+
 inline fn Table.entry_in(self, cell: Int) -> Entry<K, V>? {
   require 0 <= cell < @sweeps.cell_count
+  claim every key: K { (@cell_of(key) == cell) == (result?.key == key) }
+  claim if result is some(entry) { identical(@value_of(entry.key), some(entry.value)) }
 
   if cell < @queue.entries.capacity() { return @queue.entries.in_cell(cell) }
   @slots.occupant(cell - @queue.entries.capacity())

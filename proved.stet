@@ -7,6 +7,7 @@
 
 import ./cuckoo { QueueFull, Table }
 import ./hashing { Hashed }
+import ./ring { Ring }
 import ./slots { Slots }
 import ./steps { has_done_nothing, has_taken, looks, writes }
 
@@ -78,4 +79,22 @@ pub fn settle(edit table: Table<AnyKey, u64>) {
 
     if table.advance() == 0 { return }
   }
+}
+
+// A sweep's call looks in one cell at most, writes to none, and hashes nothing.
+pub fn continue_sweep_steps(edit table: Table<AnyKey, u64>, sweep: Int) -> Int {
+  claim if succeeds {
+    Slots.occupant.calls.size + Ring.in_cell.calls.size <= result
+  }
+
+  claim has_done_nothing() and hashes() == 0
+
+  table.continue_sweep(sweep).steps
+}
+
+pub fn start_sweep_steps(edit table: Table<AnyKey, u64>, sweep: Int) -> Int {
+  claim Slots.occupant never called and Ring.in_cell never called
+  claim has_done_nothing() and hashes() == 0
+
+  table.start_sweep(sweep)
 }

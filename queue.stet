@@ -67,6 +67,17 @@ pub fn Queue.has_key_at(self, position: Size, key: K) -> Bool {
 
 pub spec fn Queue.get(self, key: K) -> V? { @entries.at(try @find(key)).value }
 
+pub spec fn Queue.cell_of(self, key: K) -> Int? {
+  opaque
+
+  claim (result is none) == (@get(key) is none)
+  claim if result is some(cell) {
+    0 <= cell < @entries.capacity() and @entries.in_cell(cell)?.key == key
+  }
+
+  @entries.cell_for(try @find(key))
+}
+
 pub spec fn Queue.is_parked(self, key: K) -> Bool {
   any position in 0..@parked { @entries.at(position).key == key }
 }
@@ -84,6 +95,11 @@ pub fn Queue.push(edit self, entry: Entry<K, V>) {
   proved require @get(entry.key) is none
   claim @entries.size == old @entries.size + 1 and @continues(old self)
   claim identical(@get(entry.key), some(entry.value))
+  claim @cell_of(entry.key) == (old @entries).cell_for(old @entries.size)
+  claim every other: K {
+    other == entry.key or @cell_of(other) == (old self).cell_of(other)
+  }
+
   claim every other: K {
     other == entry.key or identical(@get(other), (old self).get(other))
   }
@@ -96,6 +112,7 @@ pub fn Queue.set_value(edit self, position: Size, value: V) {
   spec key = (old @entries).at(position).key
   claim @entries.size == old @entries.size and @continues(old self)
   claim identical(@get(key), some(value))
+  claim every other: K { @cell_of(other) == (old self).cell_of(other) }
   claim every other: K {
     other == key or identical(@get(other), (old self).get(other))
   }
@@ -116,6 +133,11 @@ pub fn Queue.replace_head(edit self, displaced: Entry<K, V>) {
   claim @get(placed) is none and identical(@get(displaced.key), some(displaced.value))
   claim every other: K {
     other == placed or other == displaced.key or identical(@get(other), (old self).get(other))
+  }
+
+  claim @cell_of(displaced.key) == (old @entries).cell_for(old @parked)
+  claim every other: K {
+    other == placed or other == displaced.key or @cell_of(other) == (old self).cell_of(other)
   }
 
   spec next = (old @chain).after_move(placed)
@@ -140,6 +162,7 @@ pub fn Queue.park_head(edit self) {
   require @has_head()
   claim identical(@entries, old @entries) and @parked == old @parked + 1 and @chain.moves == 0
   claim every key: K { identical(@get(key), (old self).get(key)) }
+  claim every key: K { @cell_of(key) == (old self).cell_of(key) }
 
   @parked += 1
   @chain = Chain.new()
@@ -150,6 +173,7 @@ pub fn Queue.unpark(edit self) {
   require @chain.moves == 0
   claim identical(@entries, old @entries) and @parked == 0 and @chain.moves == 0
   claim every key: K { identical(@get(key), (old self).get(key)) }
+  claim every key: K { @cell_of(key) == (old self).cell_of(key) }
 
   @parked = 0
 }
@@ -168,6 +192,14 @@ pub fn Queue.remove(edit self, position: Size) {
   claim @entries.size == old @entries.size - 1 and @get(key) is none
   claim every other: K {
     other == key or identical(@get(other), (old self).get(other))
+  }
+
+  spec gap = (old @entries).cell_for(position)
+  spec filler = (old @entries).cell_for((old self).filler_for(position))
+  claim every other: K {
+    other == key
+      or @cell_of(other)
+        == if (old self).cell_of(other) == filler { some(gap) } else { (old self).cell_of(other) }
   }
 
   claim if position == old @parked { @parked == old @parked and @chain.moves == 0 }

@@ -94,6 +94,16 @@ spec fn Slots.get_in(self, key: K, half: Half) -> V? { @look(@probe(key), @probe
 
 pub spec fn Slots.get(self, key: K) -> V? { @get_in(key, :lower) else @get_in(key, :upper) }
 
+pub spec fn Slots.slot_of(self, key: K) -> Int? {
+  opaque
+
+  claim (result is none) == (@get(key) is none)
+  claim if result is some(slot) { 0 <= slot < @count() and @occupant(slot)?.key == key }
+
+  if @get_in(key, :lower) is not none { return @probe(key).lower }
+  if @get_in(key, :upper) is not none { @probe(key).upper } else { none }
+}
+
 pub spec fn Slots.filled(self) -> Int { @tags.count(tag => tag != empty_tag) }
 
 // The key in each slot.
@@ -157,6 +167,14 @@ pub inline fn Slots.put(edit self, probe: Probe<K>, slot: Size, value: V) -> Ent
     other == probe.key or result?.key == other or identical(@get(other), (old self).get(other))
   }
 
+  claim @slot_of(probe.key) == slot
+  claim every other: K {
+    other == probe.key
+      or @slot_of(other)
+        == if (old self).slot_of(other) == slot { none } else { (old self).slot_of(other) }
+  }
+
+  claim if result is some(displaced) { (old self).slot_of(displaced.key) == slot }
   claim identical(@seats(), (old self).seats().with_item_at(slot, some(probe)))
   claim if result is some(displaced) {
     identical((old self).seats()[slot], some(@probe(displaced.key)))
@@ -183,6 +201,7 @@ pub inline fn Slots.set_value(edit self, probe: Probe<K>, slot: Size, value: V) 
   proved require @matches(probe, slot) and @look(probe, slot) is not none
   claim identical(@get(probe.key), some(value)) and @filled() == (old self).filled()
   claim identical(@seats(), (old self).seats())
+  claim every key: K { @slot_of(key) == (old self).slot_of(key) }
   claim every other: K {
     other == probe.key or identical(@get(other), (old self).get(other))
   }
@@ -193,6 +212,10 @@ pub inline fn Slots.set_value(edit self, probe: Probe<K>, slot: Size, value: V) 
 pub inline fn Slots.clear(edit self, probe: Probe<K>, slot: Size) {
   proved require @matches(probe, slot) and @look(probe, slot) is not none
   claim @get(probe.key) is none and @filled() == (old self).filled() - 1
+  claim every other: K {
+    other == probe.key or @slot_of(other) == (old self).slot_of(other)
+  }
+
   claim every other: K {
     other == probe.key or identical(@get(other), (old self).get(other))
   }
