@@ -15,7 +15,7 @@ pub module
 
 must not panic
 
-part proofs/progress
+part proofs/progress, proofs/sweeping
 
 import ./hashing { Hashed }
 import ./proofs/best { Placement, is_plan, is_seated_or_jammed, no_plan_is_better }
@@ -171,7 +171,7 @@ pub spec fn Table.is_best_arranged(self) -> Bool {
 pub spec fn Table.owes(self, sweep: Int, key: K) -> Bool {
   claim if result { @value_of(key) is not none }
 
-  @cell_of(key) is some(cell) and @sweeps.is_due(sweep, cell)
+  cell_of(@slots, @queue, key) is some(cell) and @sweeps.is_due(sweep, cell)
 }
 
 // The most calls that a sweep still needs, counting the one that says it's finished. It's for use
@@ -542,9 +542,22 @@ inline fn Table.move_head(edit self, probe: Probe<K>) {
 
   slot = probe.slot(@queue.next_half())
   @sweeps.swap(@queue.entries.cell_for(@queue.parked), @cell_for(slot))
+
+  spec walk = walk_of(@slots, @queue)
+  prove slot == walk.to() and identical(walk.head, probe)
   match @slots.put(probe, slot, @queue.head().value) {
-    some(displaced) => @queue.replace_head(displaced)
-    none => dequeue(edit @queue, edit @sweeps, @queue.parked)
+    some(displaced) => {
+      prove not walk.finds_room() and identical(walk.moved().head, @slots.probe(displaced.key))
+      @queue.replace_head(displaced)
+      prove walk.parks() == (@queue.parked > old @queue.parked)
+      prove has_followed(old self, @slots, @queue, @sweeps)
+    }
+    none => {
+      prove walk.finds_room()
+      prove has_followed(old self, @slots, @queue, @sweeps)
+      dequeue(edit @queue, edit @sweeps, @queue.parked)
+      prove has_followed(old self, @slots, @queue, @sweeps)
+    }
   }
 
   proof move_makes_progress(old @slots, old @queue, @slots, @queue)
@@ -565,17 +578,12 @@ inline fn dequeue<K: Hashed, V: Plain>(
 // The number that sweeps know a slot by. The queue's cells come first.
 inline fn Table.cell_for(self, slot: Size) -> Int { @queue.entries.capacity() + slot }
 
-spec fn Table.cell_of(self, key: K) -> Int? {
-  if @slots.slot_of(key) is some(slot) {
-    @queue.entries.capacity() + slot
-  } else {
-    @queue.cell_of(key)
-  }
-}
-
 inline fn Table.entry_in(self, cell: Int) -> Entry<K, V>? {
   require 0 <= cell < @sweeps.cell_count
-  claim every key: K { (@cell_of(key) == cell) == (result?.key == key) }
+  claim every key: K {
+    (cell_of(@slots, @queue, key) == cell) == (result?.key == key)
+  }
+
   claim if result is some(entry) { identical(@value_of(entry.key), some(entry.value)) }
 
   if cell < @queue.entries.capacity() { return @queue.entries.in_cell(cell) }

@@ -203,6 +203,7 @@ pub fn Queue.remove(edit self, position: Size) {
   }
 
   claim if position == old @parked { @parked == old @parked and @chain.moves == 0 }
+  claim position == old @parked or identical(@chain, old @chain)
   claim every other: K {
     if @is_parked(other) { (old self).is_parked(other) }
   }

@@ -21,11 +21,15 @@ pub fn Sweeps.count(self) -> Size { @agendas.size }
 pub fn Sweeps.has(self, sweep: Int) -> Bool { 0 <= sweep < @count() }
 
 pub spec fn Sweeps.is_due(self, sweep: Int, cell: Int) -> Bool {
+  opaque
+
   @has(sweep) and @agendas[sweep].is_due(cell)
 }
 
 // The number of cells that a sweep has yet to visit.
 pub spec fn Sweeps.left(self, sweep: Int) -> Int {
+  opaque
+
   claim 0 <= result <= @cell_count
 
   if @has(sweep) { @agendas[sweep].left } else { 0 }
