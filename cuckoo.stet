@@ -345,6 +345,7 @@ fn Table.make_moves(edit self) -> Size {
 
   var moves: Size = 0
   while moves < @limits.moves_per_call {
+    // Each move brings the end nearer.
     invariant @moves_left() + moves <= (old self).moves_left()
     invariant @carries_sweeps_from(old self)
 

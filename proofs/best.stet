@@ -42,8 +42,9 @@ pub proof fn no_plan_is_better<K: Hashed>(seats: [Probe<K>?], plan: [Placement<K
 
   prove every each in plan { seats.get(counterpart(seats, each)) is some(some(_)) }
 
-  // Two placements can't share a counterpart, since a jam's occupants have no slot outside it.
   jam_is_closed(seats)
+
+  // Two placements can't share a counterpart, since a jam's occupants have no slot outside it.
   prove plan.all_distinct(each => counterpart(seats, each))
   pigeonhole(plan, each => counterpart(seats, each), full)
 }
