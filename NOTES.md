@@ -41,5 +41,4 @@
 - A queued entry has no deadline for getting a slot, beyond those limits on a chain and a retry.
 - Removing a key that isn't there still makes moves.
 - A removed entry's bytes stay in the table's memory until its place is used again.
-- A sweep that has never been started says that it has finished.
 - A sweep's order depends only on the seed, its own calls and the calls that change the table.

@@ -25,21 +25,57 @@ fn main() {
 
 | Call | What it does | Most steps |
 |-|-|-|
-| `Table<K, V>.new(limits, seed = 0)` | Reserves the memory. The same seed repeats a run exactly. | No ceiling, so call it at startup |
+| `Table<K, V>.new(limits, seed = 0, sweeps = 0)` | Reserves the memory, for the table and that many sweeps. The same seed repeats a run exactly. | No ceiling, so call it at startup |
 | `get(key)` | Finds the key's value. | 2 + `queue_capacity` |
 | `insert(key, value)` | Adds a key or replaces its value, and then advances. A new key fails with `QueueFull` if the queue has no room. | 3 + `queue_capacity` + `moves_per_call` |
 | `remove(key)` | Removes the key if it's there, and then advances. | 3 + `queue_capacity` + `moves_per_call` |
 | `advance()` | Makes some of the pending moves, and returns how many. | `moves_per_call` |
+| `start_sweep(sweep)` | Starts a sweep of the entries afresh, and returns its steps. | 1 |
+| `continue_sweep(sweep)` | Takes a sweep forward. | 1 |
 
-`get`, `insert` and `remove` return an `Answer`, with the `value` that the key had before the call, if any, and the `steps` taken. A refusal has its `steps` too. `limits.max_steps()` is the ceiling for every call, and `limits.max_lookup_steps()` is the one for `get`. `size`, `has_room()`, `queued()` and `parked()` only read counters, and take no steps.
+`get`, `insert` and `remove` return an `Answer`, with the `value` that the key had before the call, if any, and the `steps` taken. A refusal has its `steps` too. `limits.max_steps()` is the ceiling for every call, and `limits.max_lookup_steps()` is the one for `get`. `size`, `has_room()`, `queued()`, `parked()` and `sweep_count()` only read counters, and take no steps.
 
-A **step** is a look at one slot or queued entry, the storing or removal of your entry, or one move. Each is a fixed amount of work, so measure its worst time on your own hardware. Besides its steps, a call hashes its own key once. Each move includes one more hash.
+A **step** is a look at one slot or queued entry, the storing or removal of your entry, one move, or a call of a sweep. Each is a fixed amount of work for a given number of sweeps, so measure its worst time on your own hardware. Besides its steps, a call that takes a key hashes it once. Each move includes one more hash.
 
 A **value** is any type that owns no memory. A **key** is an integer, or such a type with a line for `hashing.Hashed`. demo/main.stet has one, in a control loop with a budget of steps. Build your hash from the integers' as it does, since the slots come from the high bits of each 32-bit half: a hash that just returns a small id gives every key the same two. The built-in hash isn't meant to resist an attacker, who could cause refusals, but not a slow call or a lost key.
 
-**Page faults.** `new` writes to every page of the table, whatever the size of a value. It can't do that for your program's code or stack, where a large value is copied. So at startup, make a spare table of the same types with 2 slots and a queue of 1, and insert, look up and remove three keys, with the code that your loop will use. Making each call just once isn't enough, since that makes no moves. Also lock the program's memory if the system can swap.
+**Page faults.** `new` writes to every page of the table, whatever the size of a value. It can't do that for your program's code or stack, where a large value is copied. So at startup, make a spare table of the same types with 2 slots and a queue of 1, and insert, look up and remove three keys, with the code that your loop will use. Making each call just once isn't enough, since that makes no moves. If you use sweeps, give the spare table as many, start them before the insertions, and run a whole sweep before the removals. Also lock the program's memory if the system can swap.
 
 **After a refusal,** call `advance()` before you try again, since a refused call makes no moves. If that returns 0, the queue is full of parked entries, and only a removal can make room.
+
+## Sweeps
+A sweep goes through the entries a little at a time, while you go on inserting, removing and advancing. Ask for as many as you need at once, as in `Table<u32, Track>.new(limits, sweeps: 2)`. They're numbered from 0, and any other number fails with `NoSuchSweep`. Their calls make no moves, and are never refused.
+
+`continue_sweep` looks in one slot or one place in the queue. Its `SweepAnswer` has the `steps`, and what it `found`: `:entry(key, value)`, `:nothing` or `:finished`.
+- Each key that was in the table at the start comes once, with the value that it has at that moment, unless you remove it first. Don't rely on the order, though the same seed and calls repeat it.
+- A key that's accepted after the start is left for the next sweep, even if it was there before.
+- A sweep finishes within `limits.max_sweep_calls()`, which is `slots` + `queue_capacity` + 1, and takes about that many calls however few keys there are. It then says so until it's started again. So does one that was never started.
+- You can abandon a sweep, or start it again, at any point.
+
+This is from demo/expiry.stet, which calls it once in each cycle. The budget has to be more than `limits.max_steps()`.
+
+```stet
+const expiry = 0  // This is the sweep's number.
+const max_age = 50
+
+// Takes the sweep as far as the budget allows, and returns the steps that it took.
+fn expire(edit tracks: Table<u32, Track>, now: Int, budget: Int) -> Int {
+  var steps = 0
+
+  // Each pass needs one step for the sweep, and room for one more call.
+  while steps + 1 + tracks.limits.max_steps() <= budget {
+    answer = tracks.continue_sweep(expiry)
+    steps += answer.steps
+    match answer.found {
+      :entry(id, track) => if now - track.last_seen > max_age { steps += tracks.remove(id).steps }
+      :nothing => {}
+      :finished => return steps + tracks.start_sweep(expiry)
+    }
+  }
+
+  steps
+}
+```
 
 ## Sizing and speed
 Allow three slots for each key, since a large table can't be much more than half full. bench/main.stet makes five million insertions into tables of 100 to 1,000,000 slots, with the default limits (a queue of 16, and 4 moves), and removes the oldest key each time.
@@ -64,6 +100,19 @@ bench/tracks.stet times a control loop, whose cycle has 60 hits, 10 misses, 10 r
 
 A large table spends most of its time waiting for memory. Each call fetches both of its key's slots at once, which shortens the slowest calls, but makes a miss cost nearly as much as a hit.
 
+**The cost of sweeps.** Each sweep takes 16 bytes for each slot and each place in the queue, whatever the key and value. Each new key, move and removal from the queue has to update every sweep, even an idle one. Below, the same loop runs without sweeps, and with two that start again in every cycle. The machine was quieter than for the table above, so compare these only with each other.
+
+| Key and value | Keys | Mean, none | Mean, two | 99%, none | 99%, two | Mean of `continue_sweep` | Memory for each sweep |
+|-|-|-|-|-|-|-|-|
+| u64 and u64 | 1,000 | 4.6 | 5.1 | 70 | 100 | 2 | 48 KB |
+| | 50,000 | 10 | 15 | 110 | 360 | 5 | 2.4 MB |
+| | 1,000,000 | 28 | 52 | 380 | 650 | 11 | 48 MB |
+| A u8 with a u32, and 32 bytes | 1,000 | 6.9 | 7.6 | 80 | 100 | 3 | 48 KB |
+| | 50,000 | 12 | 17 | 160 | 470 | 5 | 2.4 MB |
+| | 1,000,000 | 46 | 74 | 420 | 780 | 14 | 48 MB |
+
+A table without sweeps reserves no memory for them. At 1,000 keys, its benchmark runs within 1.5% of the instructions that it did before there were sweeps.
+
 ## What's proved
 These hold for all limits and seeds, however poor the hash is, as long as it returns.
 - No call reports more steps than its ceiling, and every call ends.
@@ -73,20 +122,25 @@ These hold for all limits and seeds, however poor the hash is, as long as it ret
 - Moves make progress. If no key is added or removed meanwhile, repeating `advance()` comes to return 0, because every chain finds a slot or is parked. That takes at most 2 × `queued()` × (12 × `slots` + 32) moves, plus as many as the chain under way has already made.
 - No chain makes more than 12 × `slots` + 32 moves, even while keys are added and removed.
 - Once `advance()` returns 0, every queued entry is parked, and no arrangement of the keys would give more of them a slot. So if a removal makes room for a parked entry, advancing gets one out of the queue.
+- A sweep hands over each key that stays from its start to its finish exactly once, with its present value. It never hands over a key twice, one that isn't there, or one that was accepted after its start. That holds whatever calls are made meanwhile, and however often it was started before.
+- A sweep finishes within `slots` + `queue_capacity` + 1 calls, and then says so until it's started again.
+- A sweep's calls change nothing but that sweep, and fail only if the table has no sweep of that number.
 - No call panics. `new` can still run out of memory, and your own hash can panic.
 
-Two more are proved in proved.stet, for u64 values and one type of key, whose hash can be any number.
+Three more are proved in proved.stet, for u64 values and one type of key, whose hash can be any number.
 - A call's steps match the looks and writes that it makes, where a move is one write to a slot and one to the queue. steps.stet lists the functions that count as those, so a new one has to be added there.
 - `get` runs the hash once, and `advance` once for each move. `insert` and `remove` run it once, and again for each move.
+- A sweep's call looks in one place at most, writes to no entry, and hashes nothing.
 
-The compiler also checks that `get`, `insert`, `remove` and `advance` never allocate or free memory, though that doesn't cover a hash of your own. Limits are checked where they're made, at run time if need be: at least 2 slots, 1 place in the queue and 1 move.
+The compiler also checks that `get`, `insert`, `remove`, `advance` and a sweep's calls never allocate or free memory, though that doesn't cover a hash of your own. Limits are checked where they're made, at run time if need be: at least 2 slots, 1 place in the queue and 1 move.
 
 The proofs about moves are in proofs/. Start with walk.stet, which is the model that the others use.
 
 ## What's only tested
-- A step's work doesn't grow with the table, the queue or the chain. test/step_work.py counts the work of each kind of call at two sizes. It uses Stet's count of work, and not the machine's instructions or time.
-- After a startup like the one above, calls cause no page faults. test/page_faults.py counts them on Linux, in an optimized build, for values of 8 bytes to 32 KB.
+- A step's work doesn't grow with the table, the queue or the chain. test/step_work.py counts the work of each kind of call at two sizes, with and without sweeps. It uses Stet's count of work, and not the machine's instructions or time.
+- After a startup like the one above, calls cause no page faults. test/page_faults.py counts them on Linux, in an optimized build, for values of 8 bytes to 32 KB, with and without sweeps.
 - A queued entry that there's room for, whether it's waiting or parked, gets its slot while other keys keep being added and removed. tests/traffic.tests tries that with repeating cycles of calls, on a table of 8 slots.
 - Every answer, step count and refusal is the same as that of a plain table, in tests/plain.tests. That covers the order in which entries are worked on.
+- A table with sweeps gives the other calls the same answers, step counts and refusals as one without. A sweep's order is repeated by the same seed and calls, whatever another sweep does. Both are in tests/sweep_model.tests.
 - The hash spreads keys well enough for a million of them to be inserted and replaced in three million slots with no refusal.
 - A program that says `must not panic` can import the package, and use its own type of key (test/importer.sh).
