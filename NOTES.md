@@ -1,10 +1,7 @@
 # Notes
 
 ## Open questions
-- **What should a call do if it names a sweep that wasn't asked for at startup?** The ticket says
-  that a sweep's calls never panic and are never refused, but there's no memory for such a sweep.
-  Saying that it had finished would silently leave every key out. So the call fails with
-  `NoSuchSweep`, and takes no steps. A call on a sweep that was asked for never fails.
+None.
 
 ## Rules that must always hold
 1. No call takes more steps than the table declares, and each call says how many it took. A step's
@@ -28,6 +25,11 @@
    then says so until it's started again. It can be started again at any point, any number of times.
 10. A sweep makes no moves, and changes no key, value, answer, step count or refusal of the other
     calls. Nor does it disturb another sweep.
+11. A call that names a sweep that wasn't asked for at startup fails, and changes nothing.
+12. Emptying the table counts as removing every key. No key from before is then found or handed
+    over, unless it's inserted again. It's never refused, and can be done any number of times.
+13. An emptied table accepts and refuses the same keys as a new one with the same limits and seed,
+    and gives the same values and counts of queued and parked entries.
 
 ## Other rules
 - Parked entries count toward the queue's capacity.
@@ -40,5 +42,6 @@
   those tries.
 - A queued entry has no deadline for getting a slot, beyond those limits on a chain and a retry.
 - Removing a key that isn't there still makes moves.
-- A removed entry's bytes stay in the table's memory until its place is used again.
+- A removed entry's bytes stay in the table's memory until its place is used again, even if the
+  table is emptied.
 - A sweep's order depends only on the seed, its own calls and the calls that change the table.
