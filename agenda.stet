@@ -1,4 +1,5 @@
-// The cells that one sweep has yet to visit. A cell is anywhere that an entry can be.
+// The cells that are still due for a visit. For a sweep, a cell is anywhere that an entry can be.
+// The slots keep an agenda too, whose cells are the blocks that have yet to be wiped.
 //
 // Every cell has a turn, and the turns are taken from the last to the first. So one number says
 // which cells are still due, and starting again only has to set that.
@@ -31,9 +32,7 @@ pub fn Agenda.new(cell_count: Index) -> Agenda {
 
 pub fn Agenda.cell_count(self) -> Size { @cells.size }
 
-pub spec fn Agenda.is_due(self, cell: Int) -> Bool {
-  @turns.get(cell) is some(turn) and turn < @left
-}
+pub fn Agenda.is_due(self, cell: Int) -> Bool { @turns.get(cell) is some(turn) and turn < @left }
 
 pub fn Agenda.restart(edit self) {
   claim @left == @cell_count() and every cell in 0..@cell_count() { @is_due(cell) }

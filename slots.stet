@@ -1,10 +1,19 @@
 // The slots, in two halves. Each key has one possible slot in each half.
+//
+// Emptying them all can't take time for each one. So it only marks every block of slots as stale,
+// and a stale block counts as empty, whatever its tags say. Those are wiped when an entry is next
+// put in the block.
 
+import hint
+import ./agenda { Agenda }
 import ./hashing { Hashed }
 import ./pages
 import ./proofs/walk { holds, is_arranged }
 
 const empty_tag: u8 = 0xff
+
+// A block's tags are wiped within one step, so they're no larger than a cache line.
+const block_size = 64
 
 pub type SlotCount = Size where it >= 2
 pub type Half = lower | upper
@@ -48,16 +57,21 @@ fn scale(hash: u64, size: Size) -> Size {
 type Cell<K: Hashed, V: Plain> = unused | used(K, V)
 
 pub type Slots<K: Hashed, V: Plain> {
-  // A cell keeps its last entry after a removal. Only the tag says whether a slot is empty.
+  // A cell keeps its last entry after a removal. Only `is_free` says whether a slot is empty.
   cells: List<Cell<K, V>>,
   // A few bits of each occupant's hash. These stay in the cache when the cells don't, and let a
   // search choose a slot without a branch.
   tags: List<u8>,
+  // Unlike a generation number on each block, this can't wrap, however often they're emptied.
+  stale_blocks: Agenda,
   layout: Layout,
-} where cells.size == layout.lower_count + layout.upper_count and tags.size == cells.size
+}
+  where cells.size == layout.lower_count + layout.upper_count
+    and tags.size == cells.size
+    and stale_blocks.cell_count() == tags.size.ceil_div(block_size)
   claim @layout.lower_count == @cells.size / 2
 
-  // A slot that isn't empty has an entry, with its own tag, in one of its own two slots.
+  // A slot that has a tag has an entry, with that tag, in one of its own two slots.
   claim every slot, tag in @tags {
     tag == empty_tag
       or (@cells.get(slot) is some(:used(key, _)) and @layout.probe(key).admits(slot, tag))
@@ -75,7 +89,8 @@ pub fn Slots.new(count: SlotCount, seed: u64) -> Slots<K, V> {
 
   cells = pages.filled(count, Cell<K, V>.unused)
   layout = Layout { lower_count: count / 2, upper_count: count - count / 2, seed }
-  Slots { cells, tags: List.filled(count, empty_tag), layout }
+  stale_blocks = Agenda.new(count.ceil_div(block_size))
+  Slots { cells, tags: List.filled(count, empty_tag), stale_blocks, layout }
 }
 
 pub fn Slots.count(self) -> Int { @tags.size }
@@ -104,7 +119,7 @@ pub spec fn Slots.slot_of(self, key: K) -> Int? {
   if @get_in(key, :upper) is not none { @probe(key).upper } else { none }
 }
 
-pub spec fn Slots.filled(self) -> Int { @tags.count(tag => tag != empty_tag) }
+pub spec fn Slots.filled(self) -> Int { range_list(0, @count()).count(slot => not @is_free(slot)) }
 
 // The key in each slot.
 pub spec fn Slots.seats(self) -> List<Probe<K>?> {
@@ -119,7 +134,7 @@ pub spec fn Slots.seats(self) -> List<Probe<K>?> {
 }
 
 spec fn Slots.seat(self, slot: Int) -> Probe<K>? {
-  if @tags.get(slot) == empty_tag { return none }
+  if @tags.get(slot) == empty_tag or @is_stale(slot) { return none }
   if @cells.get(slot) is some(:used(key, _)) { @probe(key) } else { none }
 }
 
@@ -142,7 +157,14 @@ pub inline fn Slots.likely_slot(self, probe: Probe<K>) -> Size {
 pub inline fn Slots.is_free(self, slot: Size) -> Bool {
   require slot < @tags.size
 
-  @tags[slot] == empty_tag
+  @tags[slot] == empty_tag or @is_stale(slot)
+}
+
+// A table that's never emptied only pays for the first test.
+inline fn Slots.is_stale(self, slot: Int) -> Bool {
+  if @stale_blocks.left == 0 { return false }
+  hint.cold_path()
+  @stale_blocks.is_due(slot / block_size)
 }
 
 // The key's value, if it's in this slot.
@@ -150,7 +172,11 @@ pub inline fn Slots.look(self, probe: Probe<K>, slot: Size) -> V? {
   require slot < @tags.size
 
   if @tags[slot] != probe.tag { return none }
-  if @cells[slot] is :used(key, value) and key == probe.key { value } else { none }
+  if @cells[slot] is :used(key, value) and key == probe.key and not @is_stale(slot) {
+    value
+  } else {
+    none
+  }
 }
 
 // Puts a new key in one of its slots, and returns the entry that was there.
@@ -184,10 +210,23 @@ pub inline fn Slots.put(edit self, probe: Probe<K>, slot: Size, value: V) -> Ent
 
   // A move would otherwise wait for the tag before it asked for the cell.
   @cells.prefetch(slot)
+  if @is_stale(slot) { @wipe_block_of(slot) }
   displaced = @occupant(slot)
   @tags[slot] = probe.tag
   @cells[slot] = :used(probe.key, value)
   displaced
+}
+
+// Makes a stale block's tags say that it's empty, so that it can be used again. It's rare, and
+// inlining it would slow every insertion.
+fn Slots.wipe_block_of(edit self, slot: Size) {
+  require slot < @tags.size
+
+  hint.no_inline()
+  block = slot / block_size
+  first = block * block_size
+  @tags[first..min(first + block_size, @tags.size)].fill(empty_tag)
+  @stale_blocks.skip(block)
 }
 
 pub inline fn Slots.occupant(self, slot: Size) -> Entry<K, V>? {
@@ -221,4 +260,10 @@ pub inline fn Slots.clear(edit self, probe: Probe<K>, slot: Size) {
   }
 
   @tags[slot] = empty_tag
+}
+
+pub fn Slots.clear_all(edit self) {
+  claim @filled() == 0 and every key: K { @get(key) is none }
+
+  @stale_blocks.restart()
 }

@@ -42,3 +42,38 @@ test "an entry that was cleared isn't found or displaced" {
   expect slots.look(probe, 0) is none
   expect slots.put(slots.probe(2), 0, 20) is none
 }
+
+// These fill up to three blocks, and the last is often short.
+type SomeSlots = Int where 2 <= it <= 3 * block_size
+type Call = put(u8, Half) | clear_all
+
+test "slots that are emptied agree with a list" (count: SomeSlots, seed: u64, calls: List<Call>) {
+  var slots = Slots<Int, u8>.new(count, seed), model = List<Entry<Int, u8>?>.filled(count, none)
+  for key, call in [Call.put(0, :lower), :put(0, :upper)].repeat(count) + calls {
+    match call {
+      :put(value, half) => {
+        slot = slots.probe(key).slot(half)
+        displaced = slots.put(slots.probe(key), slot, value)
+        expect displaced == replace(edit model[slot], Entry { key, value })
+      }
+      :clear_all => {
+        slots.clear_all()
+        model.fill(none)
+      }
+    }
+
+    if key >= 2 * count {
+      expect List.filled_by(count, slot => slots.occupant(slot)) == model
+    }
+  }
+}
+
+test "an entry from before the slots were emptied isn't found when its neighbor is used" {
+  var slots = Slots<Int, u8>.new(2, 0)
+  (first, second) = (slots.probe(1), slots.probe(2))
+  _ = slots.put(first, 0, 10)
+  slots.clear_all()
+  expect slots.look(first, 0) is none and slots.is_free(0)
+  expect slots.put(second, 1, 20) is none
+  expect slots.look(first, 0) is none and slots.is_free(0) and slots.look(second, 1) == 20
+}
