@@ -40,6 +40,12 @@ pub fn Agenda.restart(edit self) {
   @left = @cells.size
 }
 
+pub fn Agenda.finish(edit self) {
+  claim @left == 0
+
+  @left = 0
+}
+
 // Takes one of the cells that are due, if there are any.
 pub fn Agenda.next(edit self) -> Index? {
   claim (result is none) == (old @left == 0) and @left == max(old @left - 1, 0)

@@ -1,7 +1,7 @@
 const cell_count = 6
 
 type Cell = Int where 0 <= it < cell_count
-type Call = restart | next | skip(Cell) | swap(Cell, Cell)
+type Call = restart | finish | next | skip(Cell) | swap(Cell, Cell)
 
 test "an agenda agrees with a flag for each cell" (calls: List<Call>) {
   var agenda = Agenda.new(cell_count), is_due = [false; cell_count]
@@ -10,6 +10,10 @@ test "an agenda agrees with a flag for each cell" (calls: List<Call>) {
       :restart => {
         agenda.restart()
         is_due = [true; cell_count]
+      }
+      :finish => {
+        agenda.finish()
+        is_due = [false; cell_count]
       }
       :next => if agenda.next() is some(cell) {
         expect replace(edit is_due[cell], false)

@@ -9,7 +9,8 @@
 // A sweep goes through the entries, by visiting one slot or cell of the queue in each call.
 //
 // A step is a look at one slot or queued entry, the storing or removal of the caller's entry, one
-// move, or a call of a sweep. None of those has a loop, except over the table's sweeps.
+// move, a call of a sweep, or emptying the table. None of those has a loop, except over the table's
+// sweeps, or the tags of one block of slots.
 
 pub module
 
@@ -63,6 +64,9 @@ pub data QueueFull { steps: Int }
 QueueFull is Shown {
   fn text(self) -> Text { "the table's queue has no room" }
 }
+
+// The number of keys that emptying the table dropped, and the steps that it took.
+pub data Cleared { dropped: Int, steps: Int }
 
 pub type Found<K: Hashed, V: Plain> = entry(K, V) | nothing | finished
 
@@ -256,6 +260,25 @@ pub inline fn Table.remove(edit self, key: K) -> Answer<V> {
 
   erased = @erase(@slots.probe(key))
   Answer { value: erased.value, steps: erased.steps + @advance() }
+}
+
+// Removes every key, including those that are waiting or parked, and finishes every sweep. The
+// table then behaves as a new one would, though the old entries' bytes stay in its memory.
+pub fn Table.clear(edit self) -> Cleared {
+  claim result.dropped == old @size and result.steps == 1
+  claim @size == 0 and @queued() == 0 and @parked() == 0
+  claim every key: K { @value_of(key) is none }
+  claim every sweep: Int { @calls_to_finish(sweep) == 1 }
+  claim @carries_sweeps_from(old self)
+  claim terminates
+  claim never allocates
+  claim never frees
+
+  @slots.clear_all()
+  @queue.clear()
+  @sweeps.finish_all()
+  (@is_retry_due, @retry_delay) = (false, 0)
+  Cleared { dropped: replace(edit @size, 0), steps: 1 }
 }
 
 // Makes up to `moves_per_call` moves, and returns the steps that it took, which are 0 if there was

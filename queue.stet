@@ -217,3 +217,11 @@ pub fn Queue.remove(edit self, position: Size) {
   if position == @parked { @chain = Chain.new() } else { @parked -= 1 }
   @entries.drop_first()
 }
+
+pub fn Queue.clear(edit self) {
+  claim @entries.size == 0
+
+  @chain = Chain.new()
+  @parked = 0
+  @entries.clear()
+}

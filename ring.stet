@@ -60,6 +60,12 @@ pub fn Ring.drop_last(edit self) {
   @size -= 1
 }
 
+pub fn Ring.clear(edit self) {
+  claim @size == 0
+
+  @size = 0
+}
+
 // The item in a cell, if it's in use.
 pub fn Ring.in_cell(self, cell: Size) -> T? {
   require cell < @capacity()

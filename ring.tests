@@ -1,5 +1,5 @@
 type Capacity = Int where 1 <= it <= 5
-type Call = push(u8) | set(u8, u8) | drop_first | drop_last
+type Call = push(u8) | set(u8, u8) | drop_first | drop_last | clear
 
 test "a ring agrees with a list" (capacity: Capacity, calls: List<Call>) {
   var ring = Ring<u8>.new(capacity), model = List<u8>()
@@ -19,6 +19,10 @@ test "a ring agrees with a list" (capacity: Capacity, calls: List<Call>) {
         _ = model.remove(0)
       }
       :drop_last => if model.pop() is not none { ring.drop_last() }
+      :clear => {
+        ring.clear()
+        model.clear()
+      }
     }
 
     expect List.filled_by(ring.size, position => ring.at(position)) == model

@@ -50,6 +50,12 @@ pub fn Sweeps.restart(edit self, sweep: Int) {
   @agendas[sweep].restart()
 }
 
+pub fn Sweeps.finish_all(edit self) {
+  claim every sweep: Int { @left(sweep) == 0 }
+
+  for edit agenda in @agendas { agenda.finish() }
+}
+
 pub fn Sweeps.next(edit self, sweep: Int) -> Index? {
   require @has(sweep)
   claim if result is some(cell) { cell < @cell_count }
