@@ -7,7 +7,7 @@ data Shape { slots: Int, queue_capacity: Int, moves_per_call: Int }
   where 2 <= slots <= 64 and 1 <= queue_capacity <= 8 and 1 <= moves_per_call <= 5
 
 type SmallKey = Int where 0 <= it < 64
-type Call = insert(SmallKey, u16) | remove(SmallKey) | advance
+type Call = insert(SmallKey, u16) | remove(SmallKey) | advance | clear
 
 fn compare_with_map(shape: Shape, seed: u64, calls: [Call]) {
   Shape { slots, queue_capacity, moves_per_call } = shape
@@ -44,11 +44,20 @@ fn make_call(edit table: Table<Int, u16>, edit model: Map<Int, u16>, call: Call)
       answer.steps
     }
     :advance => table.advance()
+    :clear => {
+      cleared = table.clear()
+      expect cleared.dropped == model.size
+      model.clear()
+      cleared.steps
+    }
   }
 }
 
 test "a table agrees with a Map" (shape: Shape, seed: u64, calls: List<Call>) {
   compare_with_map(shape, seed, calls)
+
+  // A table that's emptied so often never holds many keys.
+  compare_with_map(shape, seed, calls.filter(call => call is not :clear))
 }
 
 // Generated lists are seldom long enough to fill the slots.

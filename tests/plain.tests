@@ -1,7 +1,7 @@
 // A plain table, with no thought for speed, which the real one has to match in every answer, step
 // count and refusal. It shares only the hash and the public records with the real one.
 
-import cuckoo { Answer, Limits, QueueFull, Table }
+import cuckoo { Answer, Cleared, Limits, QueueFull, Table }
 import random
 import cuckoo/hashing { Hashed }
 
@@ -66,6 +66,14 @@ fn PlainTable.remove(edit self, key: K) -> Answer<Int> {
   Answer { value: found.value, steps: found.steps + Int(was_found) + @advance() }
 }
 
+fn PlainTable.size(self) -> Int { @slots.count(slot => slot is not none) + @queue.size }
+
+fn PlainTable.clear(edit self) -> Cleared {
+  dropped = @size()
+  self = PlainTable { limits: @limits, seed: @seed, slots: List.filled(@slots.size, none) }
+  Cleared { dropped, steps: 1 }
+}
+
 fn PlainTable.dequeue(edit self, position: Int) {
   if position > @parked {
     @queue.swap_remove(position)
@@ -114,11 +122,18 @@ fn PlainTable.move_head(edit self) {
 }
 
 // Makes the same random calls on both tables. About 60% of the keys are held at a time, if they
-// fit.
-fn compare_with_plain<K: Hashed>(limits: Limits, seed: u64, keys: [K], call_count: Int) {
+// fit. Both are also emptied before the calls whose numbers are in `clears`.
+fn compare_with_plain<K: Hashed>(
+  limits: Limits,
+  seed: u64,
+  keys: [K],
+  call_count: Int,
+  clears: [Int] = [],
+) {
   var table = Table<K, Int>.new(limits, seed), rng = random.new(seed)
   var plain = PlainTable<K> { limits, seed, slots: List.filled(limits.slots, none) }
   for serial in 0..call_count {
+    if clears.has(serial) { expect table.clear() == plain.clear() }
     key = keys[rng.below(keys.size)]
     match rng.below(8) {
       0..=2 => {
@@ -138,7 +153,7 @@ fn compare_with_plain<K: Hashed>(limits: Limits, seed: u64, keys: [K], call_coun
   }
 
   for key in keys { expect table.get(key) == plain.get(key) }
-  expect table.size == plain.slots.count(slot => slot is not none) + plain.queue.size
+  expect table.size == plain.size()
 }
 
 data Shape { slots: Int, queue_capacity: Int, moves_per_call: Int, key_count: Int }
@@ -153,6 +168,14 @@ fn Shape.limits(self) -> Limits {
 
 test "a table matches the plain one, at any load" (shape: Shape, seed: u64) {
   compare_with_plain(shape.limits(), seed, List.filled_by(shape.key_count, n => n), 1000)
+}
+
+// The gaps vary, so that some tables are crowded when they're emptied, and others have hardly been
+// used since the last time.
+test "a table that's emptied matches a plain one that's made anew" (shape: Shape, seed: u64) {
+  var rng = random.new(~seed), clears: List<Int> = [0]
+  for i in 0..12 { clears.push(clears[i] + rng.below(1 << rng.below(10))) }
+  compare_with_plain(shape.limits(), seed, List.filled_by(shape.key_count, n => n), 1000, clears)
 }
 
 // Only some bits of this key's hash vary, so different keys often look alike.

@@ -12,6 +12,7 @@ type Call =
   | remove(SmallKey)
   | get(SmallKey)
   | advance
+  | clear
   | start_sweep(SweepNumber)
   | continue_sweep(SweepNumber)
 
@@ -45,6 +46,11 @@ fn Trial.make(edit self, call: Call) {
     }
     :get(key) => expect @table.get(key) == @unswept.get(key)
     :advance => expect @table.advance() == @unswept.advance()
+    :clear => {
+      expect @table.clear() == @unswept.clear()
+      @values.clear()
+      @sweeps.fill(PlainSweep {})
+    }
     :start_sweep(number) => {
       expect 1 <= @table.start_sweep(number) <= @table.limits.max_steps()
       @sweeps[number] = PlainSweep { owed: Set.of(@values.keys()), has_finished: false }
@@ -132,10 +138,19 @@ fn crowded_calls(shape: Shape, seed: u64) -> List<Call> {
 
 test "sweeps hand over what they owe" (shape: Shape, seed: u64, calls: List<Call>) {
   _ = run(shape.limits(), seed, calls)
+
+  // A sweep seldom gets far in a table that's emptied so often.
+  _ = run(shape.limits(), seed, calls.filter(call => call is not :clear))
 }
 
 test "sweeps of a crowded table hand over what they owe" (shape: Shape, seed: u64) {
   _ = run(shape.limits(), seed, crowded_calls(shape, seed))
+}
+
+test "sweeps hand over nothing from before the table was emptied" (shape: Shape, seed: u64) {
+  var calls = crowded_calls(shape, seed), rng = random.new(~seed)
+  for _ in 0..4 { calls.insert(rng.below(calls.size), :clear) }
+  _ = run(shape.limits(), seed, calls)
 }
 
 test "a sweep's order is repeated, whatever the other sweep does" (shape: Shape, seed: u64) {
