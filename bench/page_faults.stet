@@ -13,7 +13,8 @@ fn faults_so_far() -> Int {
 }
 
 // Overfills the table and then empties it, so that entries go all round the queue. If it has
-// sweeps, they're under way throughout, and each goes through the full table.
+// sweeps, they're under way throughout, and each goes through the full table. It's then cleared and
+// filled again, twice.
 fn use_up<V: Plain>(edit table: Table<Int, V>, value: V) {
   key_count = table.limits.slots + table.limits.queue_capacity
   for sweep in 0..table.sweep_count() { _ = table.start_sweep(sweep) }
@@ -37,6 +38,13 @@ fn use_up<V: Plain>(edit table: Table<Int, V>, value: V) {
 
   for key in 0..key_count {
     if table.get(key).value is not none { _ = table.remove(key) }
+  }
+
+  for _ in 0..2 {
+    _ = table.clear()
+    for key in 0..key_count {
+      _ = table.insert(key, value) catch _ {}
+    }
   }
 }
 

@@ -36,6 +36,8 @@ fn main() -> u8 {
   }
 
   if not has_come { return 1 }
+  if readings.clear().dropped != 1 or readings.get(sensor).value is not none { return 1 }
+  _ = readings.insert(sensor, 20.5) catch _ { return 1 }
   if readings.get(sensor).value == 20.5 and readings.remove(sensor).value == 20.5 { 0 } else { 1 }
 }
 END

@@ -1,5 +1,6 @@
 // Fills a table with a million keys, replaces them all one at a time, and then empties it. In a
-// second table, it replaces each key when a sweep hands it over.
+// second table, it replaces each key when a sweep hands it over. A third is cleared a million
+// times, which would never finish if that took time for each slot.
 
 import cuckoo { Answer, Limits, Table }
 
@@ -52,7 +53,25 @@ fn replace_by_sweeping() {
   }
 }
 
+fn replace_by_clearing() {
+  var table = Table<Int, Int>.new(limits, sweeps: 1)
+  for serial in 0..key_count { confirm(table.insert(key_for(serial), serial), none) }
+
+  _ = table.start_sweep(0)
+  if table.clear().dropped != key_count { panic("clearing miscounted the keys") }
+  for serial in 0..key_count {
+    confirm(table.insert(key_for(serial), -1), none)
+    if table.clear().dropped != 1 { panic("clearing miscounted the keys") }
+  }
+
+  for serial in key_count..2 * key_count { confirm(table.insert(key_for(serial), serial), none) }
+  if table.continue_sweep(0).found is not :finished { panic("a sweep didn't finish") }
+  for serial in 0..key_count { confirm(table.get(key_for(serial)), none) }
+  for serial in key_count..2 * key_count { confirm(table.get(key_for(serial)), serial) }
+}
+
 fn main() {
   replace_in_order()
   replace_by_sweeping()
+  replace_by_clearing()
 }

@@ -65,6 +65,7 @@ ALL_PARKED = "var t = all_parked(n)"
 NEW_HEAD = "var t = busy(n, pinned(0, 0, 1), 0)"
 OVERDUE = NEW_HEAD + "; t.retry_delay = t.limits.max_retry_delay()"
 AT_RENEWAL = "var t = busy(max(n, 20), pinned(0, 0, 1), if n < 20 { 32 } else { 128 })"
+CLEARED = BUSY + "; _ = t.clear()"
 REFUSED = "t.insert(pinned(120, 120), 1).steps catch refusal { refusal.steps }"
 
 # Each case has a setup, and a call whose value is its steps. To show that it takes the path that
@@ -92,6 +93,10 @@ CASES = {
     "retry ahead of the others": (OVERDUE, "t.remove(pinned(n, n)).steps", "-.-"),
     "advance with all parked": (ALL_PARKED, "t.advance()", "..."),
     "advance with an empty queue": (UNQUEUED, "t.advance()", "..."),
+    "clear": (FULL, "t.clear().steps", "---"),
+    "clear again": (CLEARED, "t.clear().steps", "..."),
+    "get a key that was cleared": (CLEARED, "t.get(pinned(110, 110)).steps", "..."),
+    "insert into a stale block": (CLEARED, "t.insert(pinned(110, 110), 1).steps", "+.."),
     "read the counters": (BUSY, "0 * (t.queued() + t.parked() + Int(t.has_room()))", "..."),
 }
 
