@@ -221,6 +221,13 @@ pub inline fn Slots.put(edit self, probe: Probe<K>, slot: Size, value: V) -> Ent
 // inlining it would slow every insertion.
 fn Slots.wipe_block_of(edit self, slot: Size) {
   require slot < @tags.size
+  proved require @is_stale(slot)
+  claim not @is_stale(slot) and @filled() == (old self).filled()
+  claim identical(@cells, old @cells) and identical(@seats(), (old self).seats())
+  claim every other in 0..@count() {
+    @is_free(other) == (old self).is_free(other)
+      and (@is_free(other) or @tags[other] == (old @tags)[other])
+  }
 
   hint.no_inline()
   block = slot / block_size
