@@ -24,6 +24,7 @@ import ./proofs/ending { each_move_nears_the_end, longest_chain, moves_to_end }
 import ./proofs/jams {
   ends_jammed, filling_keeps_chain, filling_keeps_jams, is_jammed, is_unbroken, move_keeps_jams,
 }
+import ./proofs/outline { Outline }
 import ./proofs/walk { Walk }
 import ./queue { Queue }
 import ./slots { Entry, Probe, Slots }
@@ -49,11 +50,11 @@ pub fn Limits.max_steps(self) -> Int { @max_lookup_steps() + 1 + @moves_per_call
 pub fn Limits.max_sweep_calls(self) -> Int { @slots + @queue_capacity + 1 }
 
 // A chain ends by itself within this many moves, unless keys are added or removed meanwhile.
-fn Limits.max_chain_moves(self) -> Int { 12 * @slots + 32 }
+internal fn Limits.max_chain_moves(self) -> Int { 12 * @slots + 32 }
 
 // The most chains that are started ahead of a retry. It has to give every queued entry a turn, and
 // a busy table refuses more keys if it's only that, since most retries are in vain.
-fn Limits.max_retry_delay(self) -> Int { @queue_capacity + @slots }
+internal fn Limits.max_retry_delay(self) -> Int { @queue_capacity + @slots }
 
 // The value that the key had when the call began, if any, and the steps that the call took.
 pub data Answer<V: Plain> { value: V?, steps: Int }
@@ -99,7 +100,9 @@ pub unique type Table<K: Hashed, V: Plain> {
 } where sweeps.cell_count == queue.entries.capacity() + slots.count()
   claim @slots.count() == @limits.slots and @queue.entries.capacity() == @limits.queue_capacity
   claim every method {
-    @limits == old @limits and @sweep_count() == (old self).sweep_count()
+    @limits == old @limits
+      and @seed() == (old self).seed()
+      and @sweep_count() == (old self).sweep_count()
   }
 
   // So the size never wraps. It's kept with wrapping operators only because an importer's
@@ -121,6 +124,7 @@ pub unique type Table<K: Hashed, V: Plain> {
 pub fn Table.new(limits: Limits, seed: u64 = 0, sweeps: Size = 0) -> Table<K, V> {
   claim result.limits == limits and result.size == 0 and result.queued() == 0
   claim every key: K { result.value_of(key) is none }
+  claim result.seed() == seed and result.outline().is_blank()
   claim result.sweep_count() == sweeps and every sweep: Int { result.calls_to_finish(sweep) == 1 }
   claim terminates
 
@@ -149,6 +153,9 @@ pub fn Table.parked(self) -> Size { @queue.parked }
 
 // The number of sweeps that were asked for at startup.
 pub fn Table.sweep_count(self) -> Size { @sweeps.count() }
+
+// The seed that the table was made with, for use in claims.
+pub spec fn Table.seed(self) -> u64 { @slots.layout.seed }
 
 // The value that `get` finds, for use in claims.
 pub spec fn Table.value_of(self, key: K) -> V? { @slots.get(key) else @queue.get(key) }
@@ -202,6 +209,18 @@ pub spec fn Table.differs_only_in(self, sweep: Int, before: Table<K, V>) -> Bool
     and @sweeps.differs_only_in(sweep, before.sweeps)
 }
 
+// All that decides which keys the table will accept. It's for use in claims.
+internal spec fn Table.outline(self) -> Outline<K> {
+  Outline {
+    limits: @limits,
+    layout: @slots.layout,
+    seats: @slots.seats(),
+    line: @queue.line(),
+    is_retry_due: @is_retry_due,
+    retry_delay: @retry_delay,
+  }
+}
+
 // Finds a key's value, wherever its entry is. It makes no moves.
 pub inline fn Table.get(self, key: K) -> Answer<V> {
   claim identical(result.value, @value_of(key))
@@ -232,6 +251,10 @@ pub inline fn Table.insert(edit self, key: K, value: V) -> Answer<V> fails Queue
   }
 
   claim @carries_sweeps_from(old self)
+  claim if succeeds {
+    identical(@outline(), (old self).outline().with_stored(key, previous is none).advanced())
+  }
+
   claim if previous is not none { @moves_left() <= (old self).moves_left() }
   claim if succeeds { 1 <= result.steps <= @limits.max_steps() }
   claim if fails QueueFull { steps } { 1 <= steps <= @limits.max_lookup_steps() }
@@ -252,6 +275,7 @@ pub inline fn Table.remove(edit self, key: K) -> Answer<V> {
   }
 
   claim @carries_sweeps_from(old self)
+  claim identical(@outline(), (old self).outline().with_erased(key).advanced())
   claim if result.value is none { @moves_left() <= (old self).moves_left() }
   claim 1 <= result.steps <= @limits.max_steps()
   claim terminates
@@ -266,7 +290,7 @@ pub inline fn Table.remove(edit self, key: K) -> Answer<V> {
 // table then behaves as a new one would, though the old entries' bytes stay in its memory.
 pub fn Table.clear(edit self) -> Cleared {
   claim result.dropped == old @size and result.steps == 1
-  claim @size == 0 and @queued() == 0 and @parked() == 0
+  claim @size == 0 and @queued() == 0 and @parked() == 0 and @outline().is_blank()
   claim every key: K { @value_of(key) is none }
   claim every sweep: Int { @calls_to_finish(sweep) == 1 }
   claim @carries_sweeps_from(old self)
@@ -293,6 +317,7 @@ pub inline fn Table.advance(edit self) -> Int {
 
   claim @carries_sweeps_from(old self)
   claim @moves_left() + result <= (old self).moves_left()
+  claim identical(@outline(), (old self).outline().advanced())
   claim 0 <= result <= @limits.moves_per_call
   claim terminates
   claim never allocates
@@ -364,6 +389,7 @@ fn Table.make_moves(edit self) -> Size {
   claim if result < @limits.moves_per_call { @parked() == @queued() and not @is_retry_due }
   claim @carries_sweeps_from(old self)
   claim @moves_left() + result <= (old self).moves_left()
+  claim identical(@outline(), (old self).outline().after_moves(@limits.moves_per_call))
   claim result <= @limits.moves_per_call
 
   var moves: Size = 0
@@ -371,6 +397,10 @@ fn Table.make_moves(edit self) -> Size {
     // Each move brings the end nearer.
     invariant @moves_left() + moves <= (old self).moves_left()
     invariant @carries_sweeps_from(old self)
+    invariant identical(
+      @outline().after_moves(@limits.moves_per_call - moves),
+      (old self).outline().after_moves(@limits.moves_per_call),
+    )
 
     @choose_head()
     if not @queue.has_head() { break }
@@ -446,6 +476,10 @@ inline fn Table.store(edit self, probe: Probe<K>, value: V) -> Answer<V> fails Q
   }
 
   claim @carries_sweeps_from(old self)
+  claim if succeeds {
+    identical(@outline(), (old self).outline().with_stored(probe.key, previous is none))
+  }
+
   claim if previous is not none { @moves_left() == (old self).moves_left() }
   claim @queue.chain.moves == old @queue.chain.moves
   claim if succeeds { 1 <= result.steps <= 3 + @limits.queue_capacity }
@@ -475,6 +509,7 @@ inline fn Table.erase(edit self, probe: Probe<K>) -> Answer<V> {
   }
 
   claim @carries_sweeps_from(old self)
+  claim identical(@outline(), (old self).outline().with_erased(probe.key))
   claim if result.value is none { identical(self, old self) }
   claim @queue.chain.moves == old @queue.chain.moves or (old @queue).is_head(probe.key)
   claim 1 <= result.steps <= 3 + @limits.queue_capacity
@@ -482,8 +517,14 @@ inline fn Table.erase(edit self, probe: Probe<K>) -> Answer<V> {
 
   search = @search(probe)
   match search.place {
-    :in_slot(slot) => @slots.clear(probe, slot)
-    :in_queue(position) => dequeue(edit @queue, edit @sweeps, position)
+    :in_slot(slot) => {
+      prove @outline().seat_of(probe.key) == slot
+      @slots.clear(probe, slot)
+    }
+    :in_queue(position) => {
+      prove @outline().seat_of(probe.key) is none and @queue.line().keys.find(probe.key) == position
+      dequeue(edit @queue, edit @sweeps, position)
+    }
     :absent => return Answer { value: none, steps: search.steps }
   }
 
@@ -498,6 +539,7 @@ inline fn Table.add(edit self, probe: Probe<K>, value: V) {
   require @has_room()
   proved require probe == @slots.probe(probe.key) and @value_of(probe.key) is none
   claim writes() == 1
+  claim identical(@outline(), (old self).outline().with_added(probe.key))
   claim @carries_sweeps_from(old self)
   claim identical(@value_of(probe.key), some(value)) and @size == old @size + 1
   claim every other: K {
@@ -527,6 +569,7 @@ inline fn Table.choose_head(edit self) {
   }
 
   claim @queue.has_head() or not @is_retry_due
+  claim identical(@outline(), (old self).outline().with_head_chosen())
   claim @carries_sweeps_from(old self)
   claim @moves_left() <= (old self).moves_left()
 
@@ -558,6 +601,7 @@ inline fn Table.move_head(edit self, probe: Probe<K>) {
   claim every key: K { identical(@value_of(key), (old self).value_of(key)) }
   claim @queued() <= (old self).queued()
   claim @moves_left() < (old self).moves_left()
+  claim identical(@outline(), (old self).outline().with_head_moved())
   claim @carries_sweeps_from(old self)
 
   // The move is counted, unless it ends the chain.

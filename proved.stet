@@ -5,7 +5,8 @@
 // step covers: one for the caller's key, and one for each move. They're for one type of key, since
 // the prover can't tell what an unknown hash would call.
 //
-// The last function puts the calls' own claims together, for a whole sweep under any traffic.
+// The last functions put the calls' own claims together, for a whole sweep and for an emptied
+// table, under any traffic.
 
 import ./cuckoo { QueueFull, Table }
 import ./hashing { Hashed }
@@ -105,6 +106,7 @@ pub type Call =
   | insert(AnyKey, u64)
   | remove(AnyKey)
   | advance
+  | clear
   | start_sweep(Int)
   | continue_sweep(Int)
 
@@ -162,6 +164,10 @@ pub fn watch_key(edit table: Table<AnyKey, u64>, sweep: Int, key: AnyKey, calls:
         if other == key { watch.was_removed = true }
       }
       :advance => _ = table.advance()
+      :clear => {
+        _ = table.clear()
+        watch.was_removed = true
+      }
       :start_sweep(other) => {
         if other == sweep { break }
         _ = table.start_sweep(other) catch _ {}
@@ -177,4 +183,62 @@ pub fn watch_key(edit table: Table<AnyKey, u64>, sweep: Int, key: AnyKey, calls:
   }
 
   watch
+}
+
+// What a caller learns from one call.
+data Reply { is_refused: Bool = false, value: u64? = none, handed_over: AnyKey? = none }
+
+inline fn make(edit table: Table<AnyKey, u64>, call: Call) -> Reply {
+  match call {
+    :insert(key, value) => {
+      answer = table.insert(key, value) catch _ { return Reply { is_refused: true } }
+      return Reply { value: answer.value }
+    }
+    :remove(key) => return Reply { value: table.remove(key).value }
+    :advance => _ = table.advance()
+    :clear => _ = table.clear()
+    :start_sweep(sweep) => _ = table.start_sweep(sweep) catch _ {}
+    :continue_sweep(sweep) => {
+      answer = table.continue_sweep(sweep) catch _ { return Reply {} }
+      if answer.found is :entry(key, _) { return Reply { handed_over: key } }
+    }
+  }
+
+  Reply {}
+}
+
+// Empties the table, and makes any calls at all, until they insert this key again.
+pub fn comes_back(edit table: Table<AnyKey, u64>, key: AnyKey, calls: [Call]) -> Bool {
+  claim not result
+
+  _ = table.clear()
+  for call in calls {
+    invariant table.value_of(key) is none
+
+    if call is :insert(other, _) and other == key { break }
+    if make(edit table, call).handed_over == key { return true }
+  }
+
+  table.get(key).value is not none
+}
+
+// Empties a table, and makes any calls at all, both on it and on a new one.
+pub fn acts_as_new(edit used: Table<AnyKey, u64>, seed: u64, key: AnyKey, calls: [Call]) -> Bool {
+  proved require used.seed() == seed
+  claim result
+
+  _ = used.clear()
+  var new = Table<AnyKey, u64>.new(used.limits, seed, used.sweep_count())
+  for call in calls {
+    invariant identical(used.outline(), new.outline()) and used.size == new.size
+    invariant every each: AnyKey { used.value_of(each) == new.value_of(each) }
+
+    (actual, expected) = (make(edit used, call), make(edit new, call))
+    if actual.is_refused != expected.is_refused or actual.value != expected.value { return false }
+  }
+
+  used.get(key).value == new.get(key).value
+    and used.size == new.size
+    and used.queued() == new.queued()
+    and used.parked() == new.parked()
 }

@@ -4,6 +4,7 @@
 
 import ./chain { Chain }
 import ./hashing { Hashed }
+import ./proofs/outline { Line }
 import ./ring { Ring }
 import ./slots { Entry, Half }
 
@@ -78,6 +79,18 @@ pub spec fn Queue.cell_of(self, key: K) -> Int? {
   @entries.cell_for(try @find(key))
 }
 
+// The keys, and how far the work on them has got.
+pub spec fn Queue.line(self) -> Line<K> {
+  opaque
+
+  claim result.parked == @parked and identical(result.chain, @chain)
+  claim result.keys.size == @entries.size
+  claim every position in 0..@entries.size { result.keys[position] == @entries.at(position).key }
+
+  keys = range_list(0, @entries.size).map(position => @entries.at(position).key)
+  Line { keys, parked: @parked, chain: @chain }
+}
+
 pub spec fn Queue.is_parked(self, key: K) -> Bool {
   any position in 0..@parked { @entries.at(position).key == key }
 }
@@ -94,6 +107,7 @@ pub fn Queue.push(edit self, entry: Entry<K, V>) {
   require @has_room()
   proved require @get(entry.key) is none
   claim @entries.size == old @entries.size + 1 and @continues(old self)
+  claim identical(@line(), (old self).line().pushed(entry.key))
   claim identical(@get(entry.key), some(entry.value))
   claim @cell_of(entry.key) == (old @entries).cell_for(old @entries.size)
   claim every other: K {
@@ -111,7 +125,7 @@ pub fn Queue.set_value(edit self, position: Size, value: V) {
   require position < @entries.size
   spec key = (old @entries).at(position).key
   claim @entries.size == old @entries.size and @continues(old self)
-  claim identical(@get(key), some(value))
+  claim identical(@get(key), some(value)) and identical(@line(), (old self).line())
   claim every other: K { @cell_of(other) == (old self).cell_of(other) }
   claim every other: K {
     other == key or identical(@get(other), (old self).get(other))
@@ -130,6 +144,7 @@ pub fn Queue.replace_head(edit self, displaced: Entry<K, V>) {
   proved require @get(displaced.key) is none
   spec placed = (old @entries).at(old @parked).key
   claim @entries.size == old @entries.size
+  claim identical(@line(), (old self).line().with_head_replaced(displaced.key))
   claim @get(placed) is none and identical(@get(displaced.key), some(displaced.value))
   claim every other: K {
     other == placed or other == displaced.key or identical(@get(other), (old self).get(other))
@@ -161,6 +176,7 @@ pub fn Queue.replace_head(edit self, displaced: Entry<K, V>) {
 pub fn Queue.park_head(edit self) {
   require @has_head()
   claim identical(@entries, old @entries) and @parked == old @parked + 1 and @chain.moves == 0
+  claim identical(@line(), (old self).line().with_head_parked())
   claim every key: K { identical(@get(key), (old self).get(key)) }
   claim every key: K { @cell_of(key) == (old self).cell_of(key) }
 
@@ -172,6 +188,7 @@ pub fn Queue.park_head(edit self) {
 pub fn Queue.unpark(edit self) {
   require @chain.moves == 0
   claim identical(@entries, old @entries) and @parked == 0 and @chain.moves == 0
+  claim identical(@line(), Line { ..(old self).line(), parked: 0 })
   claim every key: K { identical(@get(key), (old self).get(key)) }
   claim every key: K { @cell_of(key) == (old self).cell_of(key) }
 
@@ -190,6 +207,7 @@ pub fn Queue.remove(edit self, position: Size) {
   require position < @entries.size
   spec key = (old @entries).at(position).key
   claim @entries.size == old @entries.size - 1 and @get(key) is none
+  claim identical(@line(), (old self).line().without(position))
   claim every other: K {
     other == key or identical(@get(other), (old self).get(other))
   }
@@ -219,7 +237,7 @@ pub fn Queue.remove(edit self, position: Size) {
 }
 
 pub fn Queue.clear(edit self) {
-  claim @entries.size == 0
+  claim @entries.size == 0 and identical(@line(), Line<K>.empty())
 
   @chain = Chain.new()
   @parked = 0

@@ -31,12 +31,12 @@ spec fn Probe.admits(self, slot: Int, tag: u8) -> Bool {
 }
 
 // Where keys go. It has the size of each half, so that no call has to work those out.
-type Layout { lower_count: Size, upper_count: Size, seed: u64 }
+pub type Layout { lower_count: Size, upper_count: Size, pub readonly seed: u64 }
   where lower_count >= 1 and upper_count >= 1 and lower_count + upper_count <= Size.largest()
 
 // Multiplying scales the hash to any size without a division, and goes by its top bits, so rotating
 // it gives the upper half bits of its own.
-inline fn Layout.probe<K: Hashed>(self, key: K) -> Probe<K> {
+pub inline fn Layout.probe<K: Hashed>(self, key: K) -> Probe<K> {
   hash = key.hash(@seed)
   Probe {
     key,
@@ -64,7 +64,7 @@ pub type Slots<K: Hashed, V: Plain> {
   tags: List<u8>,
   // Unlike a generation number on each block, this can't wrap, however often they're emptied.
   stale_blocks: Agenda,
-  layout: Layout,
+  pub readonly layout: Layout,
 }
   where cells.size == layout.lower_count + layout.upper_count
     and tags.size == cells.size
@@ -84,7 +84,7 @@ pub type Slots<K: Hashed, V: Plain> {
   claim every method { @layout == old @layout }
 
 pub fn Slots.new(count: SlotCount, seed: u64) -> Slots<K, V> {
-  claim result.count() == count and result.filled() == 0
+  claim result.count() == count and result.filled() == 0 and result.layout.seed == seed
   claim every key: K { result.get(key) is none }
 
   cells = pages.filled(count, Cell<K, V>.unused)
@@ -258,6 +258,7 @@ pub inline fn Slots.set_value(edit self, probe: Probe<K>, slot: Size, value: V) 
 pub inline fn Slots.clear(edit self, probe: Probe<K>, slot: Size) {
   proved require @matches(probe, slot) and @look(probe, slot) is not none
   claim @get(probe.key) is none and @filled() == (old self).filled() - 1
+  claim identical(@seats(), (old self).seats().with_item_at(slot, none))
   claim every other: K {
     other == probe.key or @slot_of(other) == (old self).slot_of(other)
   }
