@@ -119,14 +119,13 @@ pub spec fn Slots.slot_of(self, key: K) -> Int? {
   if @get_in(key, :upper) is not none { @probe(key).upper } else { none }
 }
 
-pub spec fn Slots.filled(self) -> Int { range_list(0, @count()).count(slot => not @is_free(slot)) }
+pub spec fn Slots.filled(self) -> Int { @seats().count(seat => seat is not none) }
 
 // The key in each slot.
 pub spec fn Slots.seats(self) -> List<Probe<K>?> {
   opaque
 
   claim result.size == @count() and is_arranged(result)
-  claim result.count(seat => seat is not none) == @filled()
   claim every slot in 0..@count() { identical(result[slot], @seat(slot)) }
   claim every key: K { holds(result, key) == (@get(key) is not none) }
 
@@ -222,8 +221,12 @@ pub inline fn Slots.put(edit self, probe: Probe<K>, slot: Size, value: V) -> Ent
 fn Slots.wipe_block_of(edit self, slot: Size) {
   require slot < @tags.size
   proved require @is_stale(slot)
-  claim not @is_stale(slot) and @filled() == (old self).filled()
+  claim not @is_stale(slot)
   claim identical(@cells, old @cells) and identical(@seats(), (old self).seats())
+  claim every key: K {
+    identical(@get(key), (old self).get(key)) and @slot_of(key) == (old self).slot_of(key)
+  }
+
   claim every other in 0..@count() {
     @is_free(other) == (old self).is_free(other)
       and (@is_free(other) or @tags[other] == (old @tags)[other])
