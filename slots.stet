@@ -156,7 +156,8 @@ pub inline fn Slots.likely_slot(self, probe: Probe<K>) -> Size {
 pub inline fn Slots.is_free(self, slot: Size) -> Bool {
   require slot < @tags.size
 
-  @tags[slot] == empty_tag or @is_stale(slot)
+  // The tag is too random to branch on, so it has to come last.
+  @is_stale(slot) or @tags[slot] == empty_tag
 }
 
 // A table that's never emptied only pays for the first test.
