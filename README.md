@@ -30,21 +30,34 @@ fn main() {
 | `insert(key, value)` | Adds a key or replaces its value, and then advances. A new key fails with `QueueFull` if the queue has no room. | 3 + `queue_capacity` + `moves_per_call` |
 | `remove(key)` | Removes the key if it's there, and then advances. | 3 + `queue_capacity` + `moves_per_call` |
 | `advance()` | Makes some of the pending moves, and returns how many. | `moves_per_call` |
+| `clear()` | Empties the table, and says how many keys it `dropped`. | 1 |
 | `start_sweep(sweep)` | Starts a sweep of the entries afresh, and returns its steps. | 1 |
 | `continue_sweep(sweep)` | Takes a sweep forward. | 1 |
 
-`get`, `insert` and `remove` return an `Answer`, with the `value` that the key had before the call, if any, and the `steps` taken. A refusal has its `steps` too. `limits.max_steps()` is the ceiling for every call, and `limits.max_lookup_steps()` is the one for `get`. `size`, `has_room()`, `queued()`, `parked()` and `sweep_count()` only read counters, and take no steps.
+`get`, `insert` and `remove` return an `Answer`, with the `value` that the key had before the call, if any, and the `steps` taken. A refusal has its `steps` too, and so has the `Cleared` that `clear` returns. `limits.max_steps()` is the ceiling for every call, and `limits.max_lookup_steps()` is the one for `get`. `size`, `has_room()`, `queued()`, `parked()` and `sweep_count()` only read counters, and take no steps.
 
-A **step** is a look at one slot or queued entry, the storing or removal of your entry, one move, or a call of a sweep. Each is a fixed amount of work for a given number of sweeps, so measure its worst time on your own hardware. Besides its steps, a call that takes a key hashes it once. Each move includes one more hash.
+A **step** is a look at one slot or queued entry, the storing or removal of your entry, one move, a call of a sweep, or emptying the table. Each is a fixed amount of work for a given number of sweeps, so measure its worst time on your own hardware. Besides its steps, a call that takes a key hashes it once. Each move includes one more hash.
 
 A **value** is any type that owns no memory. A **key** is an integer, or such a type with a line for `hashing.Hashed`. demo/main.stet has one, in a control loop with a budget of steps. Build your hash from the integers' as it does, since the slots come from the high bits of each 32-bit half: a hash that just returns a small id gives every key the same two. The built-in hash isn't meant to resist an attacker, who could cause refusals, but not a slow call or a lost key.
 
-**Page faults.** `new` writes to every page of the table, whatever the size of a value. It can't do that for your program's code or stack, where a large value is copied. So at startup, make a spare table of the same types with 2 slots and a queue of 1, and insert, look up and remove three keys, with the code that your loop will use. Making each call just once isn't enough, since that makes no moves. If you use sweeps, give the spare table as many, start them before the insertions, and run a whole sweep before the removals. Also lock the program's memory if the system can swap.
+**Page faults.** `new` writes to every page of the table, whatever the size of a value. It can't do that for your program's code or stack, where a large value is copied. So at startup, make a spare table of the same types with 2 slots and a queue of 1, and insert, look up and remove three keys, with the code that your loop will use. Making each call just once isn't enough, since that makes no moves. If you use sweeps, give the spare table as many, start them before the insertions, and run a whole sweep before the removals. If you use `clear`, end by calling it and inserting the keys again. Also lock the program's memory if the system can swap.
 
-**After a refusal,** call `advance()` before you try again, since a refused call makes no moves. If that returns 0, the queue is full of parked entries, and only a removal can make room.
+**After a refusal,** call `advance()` before you try again, since a refused call makes no moves. If that returns 0, the queue is full of parked entries, and only a removal or `clear()` can make room.
+
+## Emptying the table
+`clear()` removes every key in one step, however large the table is. It's never refused, and you can call it any number of times.
+
+```stet
+cleared = tracks.clear()
+Console.print("dropped {cleared.dropped} tracks")  // This counts waiting and parked ones too.
+```
+
+The table keeps its limits, its seed and its number of sweeps, and is ready for new keys at once. It gives the same values, refusals and counts as a new one would, though a sweep's order may differ. Every sweep that was under way has finished, until you start it again. The old entries' bytes stay in memory.
+
+The slots are only marked as stale, in blocks of 64, and the first step that stores an entry in a stale block also overwrites 64 bytes. So if you use `clear`, include the insertions that follow it when you measure a step's worst time.
 
 ## Sweeps
-A sweep goes through the entries a little at a time, while you go on inserting, removing and advancing. Ask for as many as you need at once, as in `Table<u32, Track>.new(limits, sweeps: 2)`. They're numbered from 0, and any other number fails with `NoSuchSweep`. Their calls make no moves, and are never refused.
+A sweep goes through the entries a little at a time, while you go on inserting, removing and advancing. Ask for as many as you need at once, as in `Table<u32, Track>.new(limits, sweeps: 2)`. They're numbered from 0, and a call with any other number fails with `NoSuchSweep`, and changes nothing. Their calls make no moves, and are never refused.
 
 `continue_sweep` looks in one slot or one place in the queue. Its `SweepAnswer` has the `steps`, and what it `found`: `:entry(key, value)`, `:nothing` or `:finished`.
 - Each key that was in the table at the start comes once, with the value that it has at that moment, unless you remove it first. Don't rely on the order, though the same seed and calls repeat it.
@@ -111,7 +124,9 @@ A large table spends most of its time waiting for memory. Each call fetches both
 | | 50,000 | 12 | 17 | 160 | 470 | 5 | 2.4 MB |
 | | 1,000,000 | 46 | 74 | 420 | 780 | 14 | 48 MB |
 
-A table without sweeps reserves no memory for them. At 1,000 keys, its benchmark runs within 1.5% of the instructions that it did before there were sweeps.
+A table without sweeps reserves no memory for them.
+
+**The cost of `clear`.** Every table takes 16 bytes for each 64 slots, which is 1.4% of a table of u64s, and checks whether it has any stale blocks. At 1,000 keys, the benchmark runs 2 to 3% more instructions than it did before there was a `clear`.
 
 ## What's proved
 These hold for all limits and seeds, however poor the hash is, as long as it returns.
@@ -125,22 +140,25 @@ These hold for all limits and seeds, however poor the hash is, as long as it ret
 - A sweep hands over each key that stays from its start to its finish exactly once, with its present value. It never hands over a key twice, one that isn't there, or one that was accepted after its start. That holds whatever calls are made meanwhile, and however often it was started before.
 - A sweep finishes within `slots` + `queue_capacity` + 1 calls, and then says so until it's started again.
 - A sweep's calls change nothing but that sweep, and fail only if the table has no sweep of that number.
+- `clear` never fails, says how many keys there were, and finishes every sweep. No key is then found, and the size and the queued and parked counts are 0. The limits, the seed and the number of sweeps stay.
 - No call panics. `new` can still run out of memory, and your own hash can panic.
 
-Three more are proved in proved.stet, for u64 values and one type of key, whose hash can be any number.
-- A call's steps match the looks and writes that it makes, where a move is one write to a slot and one to the queue. steps.stet lists the functions that count as those, so a new one has to be added there.
+Five more are proved in proved.stet, for u64 values and one type of key, whose hash can be any number.
+- The steps of `get`, `insert`, `remove` and `advance` match the looks and writes that they make, where a move is one write to a slot and one to the queue. Wiping a stale block is part of a write. steps.stet lists the functions that count as those, so a new one has to be added there.
 - `get` runs the hash once, and `advance` once for each move. `insert` and `remove` run it once, and again for each move.
 - A sweep's call looks in one place at most, writes to no entry, and hashes nothing.
+- After `clear`, no key is found or handed over until it's inserted again, whatever other calls are made.
+- After `clear`, any calls get the same values and refusals as on a new table with the same limits and seed, and leave the same size and the same queued and parked counts.
 
-The compiler also checks that `get`, `insert`, `remove`, `advance` and a sweep's calls never allocate or free memory, though that doesn't cover a hash of your own. Limits are checked where they're made, at run time if need be: at least 2 slots, 1 place in the queue and 1 move.
+The compiler also checks that `get`, `insert`, `remove`, `advance`, `clear` and a sweep's calls never allocate or free memory, though that doesn't cover a hash of your own. Limits are checked where they're made, at run time if need be: at least 2 slots, 1 place in the queue and 1 move.
 
-The proofs about moves are in proofs/. Start with walk.stet, which is the model that the others use.
+The proofs about moves are in proofs/. Start with walk.stet, which is the model that most of the others use. outline.stet has the one that shows an emptied table to be as good as new.
 
 ## What's only tested
-- A step's work doesn't grow with the table, the queue or the chain. test/step_work.py counts the work of each kind of call at two sizes, with and without sweeps. It uses Stet's count of work, and not the machine's instructions or time.
+- A step's work doesn't grow with the table, the queue or the chain, and that includes `clear`'s one step. test/step_work.py counts the work of each kind of call at two sizes, with and without sweeps. It uses Stet's count of work, and not the machine's instructions or time.
 - After a startup like the one above, calls cause no page faults. test/page_faults.py counts them on Linux, in an optimized build, for values of 8 bytes to 32 KB, with and without sweeps.
 - A queued entry that there's room for, whether it's waiting or parked, gets its slot while other keys keep being added and removed. tests/traffic.tests tries that with repeating cycles of calls, on a table of 8 slots.
-- Every answer, step count and refusal is the same as that of a plain table, in tests/plain.tests. That covers the order in which entries are worked on.
+- Every answer, step count and refusal is the same as that of a plain table, in tests/plain.tests. That covers the order in which entries are worked on, and that an emptied table takes the same steps as a new one.
 - A table with sweeps gives the other calls the same answers, step counts and refusals as one without. A sweep's order is repeated by the same seed and calls, whatever another sweep does. Both are in tests/sweep_model.tests.
 - The hash spreads keys well enough for a million of them to be inserted and replaced in three million slots with no refusal.
 - A program that says `must not panic` can import the package, and use its own type of key (test/importer.sh).
