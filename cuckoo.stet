@@ -396,7 +396,11 @@ fn Table.make_moves(edit self) -> Size {
   while moves < @limits.moves_per_call {
     // Each move brings the end nearer.
     invariant @moves_left() + moves <= (old self).moves_left()
+
+    // The sweeps follow each move.
     invariant @carries_sweeps_from(old self)
+
+    // The moves that are left lead to the same outline as all of them would have.
     invariant identical(
       @outline().after_moves(@limits.moves_per_call - moves),
       (old self).outline().after_moves(@limits.moves_per_call),

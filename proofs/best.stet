@@ -42,6 +42,7 @@ pub proof fn no_plan_is_better<K: Hashed>(seats: [Probe<K>?], plan: [Placement<K
 
   prove every each in plan { seats.get(counterpart(seats, each)) is some(some(_)) }
 
+  // No move leads out of a jam.
   jam_is_closed(seats)
 
   // Two placements can't share a counterpart, since a jam's occupants have no slot outside it.
