@@ -126,7 +126,7 @@ A large table spends most of its time waiting for memory. Each call fetches both
 
 A table without sweeps reserves no memory for them.
 
-**The cost of `clear`.** Every table takes 16 bytes for each 64 slots, which is 1.4% of a table of u64s, and checks whether it has any stale blocks. At 1,000 keys, the benchmark runs 2 to 3% more instructions than it did before there was a `clear`.
+**The cost of `clear`.** Every table takes 16 bytes for each 64 slots, which is 1.4% of a table of u64s, and checks whether it has any stale blocks. At 1,000 keys, the benchmark runs 3 to 7% more instructions than it did before there was a `clear`. The times above are from before then.
 
 ## What's proved
 These hold for all limits and seeds, however poor the hash is, as long as it returns.

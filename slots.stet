@@ -4,7 +4,6 @@
 // and a stale block counts as empty, whatever its tags say. Those are wiped when an entry is next
 // put in the block.
 
-import hint
 import ./agenda { Agenda }
 import ./hashing { Hashed }
 import ./pages
@@ -162,9 +161,7 @@ pub inline fn Slots.is_free(self, slot: Size) -> Bool {
 
 // A table that's never emptied only pays for the first test.
 inline fn Slots.is_stale(self, slot: Int) -> Bool {
-  if @stale_blocks.left == 0 { return false }
-  hint.cold_path()
-  @stale_blocks.is_due(slot / block_size)
+  @stale_blocks.left > 0 and @stale_blocks.is_due(slot / block_size)
 }
 
 // The key's value, if it's in this slot.
@@ -217,8 +214,7 @@ pub inline fn Slots.put(edit self, probe: Probe<K>, slot: Size, value: V) -> Ent
   displaced
 }
 
-// Makes a stale block's tags say that it's empty, so that it can be used again. It's rare, and
-// inlining it would slow every insertion.
+// Makes a stale block's tags say that it's empty, so that it can be used again.
 fn Slots.wipe_block_of(edit self, slot: Size) {
   require slot < @tags.size
   proved require @is_stale(slot)
@@ -233,7 +229,6 @@ fn Slots.wipe_block_of(edit self, slot: Size) {
       and (@is_free(other) or @tags[other] == (old @tags)[other])
   }
 
-  hint.no_inline()
   block = slot / block_size
   first = block * block_size
   @tags[first..min(first + block_size, @tags.size)].fill(empty_tag)
