@@ -129,28 +129,36 @@ A table without sweeps reserves no memory for them.
 **The cost of `clear`.** Every table takes 16 bytes for each 64 slots, which is 1.4% of a table of u64s, and checks whether it has any stale blocks. At 1,000 keys, the benchmark runs 3 to 7% more instructions than it did before there was a `clear`. The times above are from before then.
 
 ## What's proved
-These hold for all limits and seeds, however poor the hash is, as long as it returns.
-- No call reports more steps than its ceiling, and every call ends.
+These hold for all limits and seeds, however poor the hash is, as long as it returns. They're proved for the types of key and value that this project uses, including a key whose hash can be any number. Your own types run the same code, but a rule is only proved for them if your program relies on it, by a claim of its own or `must not panic`.
+
+**Keys**
 - An accepted key is found, with its latest value, until it's removed, whatever moves are made meanwhile. No other key is found, and `size` counts the keys.
 - An insertion is refused exactly when its key is new and the queue is full, and it then changes nothing.
 - Each key has one slot in each half of the table, and those never change.
-- Moves make progress. If no key is added or removed meanwhile, repeating `advance()` comes to return 0, because every chain finds a slot or is parked. That takes at most 2 × `queued()` × (12 × `slots` + 32) moves, plus as many as the chain under way has already made.
+
+**Steps and moves**
+- No call reports more steps than its ceiling, and every call ends. That a step is a fixed amount of work is only tested.
+- No call panics, though `new` can run out of memory, and your own hash can panic. Making `Limits` with fewer than 2 slots, 1 place in the queue or 1 move is a panic too, as is asking for a negative number of sweeps.
 - No chain makes more than 12 × `slots` + 32 moves, even while keys are added and removed.
-- Once `advance()` returns 0, every queued entry is parked, and no arrangement of the keys would give more of them a slot. So if a removal makes room for a parked entry, advancing gets one out of the queue.
+- If no key is added or removed meanwhile, repeating `advance()` ends with it returning 0. That takes at most 2 × `queued()` × (12 × `slots` + 32) moves, plus as many as the chain under way has already made.
+- Once `advance()` returns 0, every queued entry is parked, and no arrangement of the keys would give more of them a slot. So by then, any room that a removal made for a parked entry has been used.
+
+**Sweeps**
 - A sweep hands over each key that stays from its start to its finish exactly once, with its present value. It never hands over a key twice, one that isn't there, or one that was accepted after its start. That holds whatever calls are made meanwhile, and however often it was started before.
 - A sweep finishes within `slots` + `queue_capacity` + 1 calls, and then says so until it's started again.
 - A sweep's calls change nothing but that sweep, and fail only if the table has no sweep of that number.
-- `clear` never fails, says how many keys there were, and finishes every sweep. No key is then found, and the size and the queued and parked counts are 0. The limits, the seed and the number of sweeps stay.
-- No call panics. `new` can still run out of memory, and your own hash can panic.
 
-Five more are proved in proved.stet, for u64 values and one type of key, whose hash can be any number.
-- The steps of `get`, `insert`, `remove` and `advance` match the looks and writes that they make, where a move is one write to a slot and one to the queue. Wiping a stale block is part of a write. steps.stet lists the functions that count as those, so a new one has to be added there.
+**Emptying**
+- `clear` never fails, says how many keys there were, and finishes every sweep. No key is then found, and the size and the queued and parked counts are 0. The limits, the seed and the number of sweeps stay.
+
+**For one type of table.** proved.stet proves five more, only for u64 values and the key whose hash can be any number.
+- The steps that `get`, `insert`, `remove` and `advance` report match the looks and writes that they make. A move is one write to a slot and one to the queue, and wiping a stale block is part of a write. Only the functions that steps.stet lists are counted, so a new one has to be added there.
 - `get` runs the hash once, and `advance` once for each move. `insert` and `remove` run it once, and again for each move.
 - A sweep's call looks in one place at most, writes to no entry, and hashes nothing.
 - After `clear`, no key is found or handed over until it's inserted again, whatever other calls are made.
-- After `clear`, any calls get the same values and refusals as on a new table with the same limits and seed, and leave the same size and the same queued and parked counts.
+- After `clear`, `get`, `insert` and `remove` give the same values and refusals as they would on a new table with the same limits and seed, given the same calls. The size and the queued and parked counts are the same too, though a sweep's order may differ.
 
-The compiler also checks that `get`, `insert`, `remove`, `advance`, `clear` and a sweep's calls never allocate or free memory, though that doesn't cover a hash of your own. Limits are checked where they're made, at run time if need be: at least 2 slots, 1 place in the queue and 1 move.
+The compiler also checks that `get`, `insert`, `remove`, `advance`, `clear` and a sweep's calls never allocate or free memory, though that doesn't cover a hash of your own.
 
 The proofs about moves are in proofs/. Start with walk.stet, which is the model that most of the others use. outline.stet has the one that shows an emptied table to be as good as new.
 
