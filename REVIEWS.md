@@ -45,3 +45,40 @@ Both of these are as NOTES.md says, but could hurt a user.
 - Three slots for each key, with keys in strides of 1 to 2^44, ten million replacements with 1, 2 and 4 moves a call, and all 16.7 million keys of the demo's type. None was refused. Emptying 30 million slots left no old key.
 - A released importer with `must not panic`, and odd types: an empty record, a variant, an i128, a ranged Int, and values of `none` and NaN.
 - Limits that aren't allowed, README.md's first example, both demos, and a release of the package.
+
+## 2027-01-09, a second review, at a89216c
+One more bug was found, which needs a key of 4 KB or more. No key was lost, no answer was wrong, and no call went over its ceiling. The bug above is still open.
+
+### Bug: with a large key, a call causes page faults in the table's own memory
+**Input.** An optimized build or a release on Linux, with this key, and the minor faults in /proc/self/stat read before and after each insertion.
+
+```stet
+data Name { id: u16, rest: [u8; 20_480] }
+
+Name is Hashed {
+  fn hash(self, seed: u64) -> u64 { @id.hash(seed) }
+}
+```
+
+1. In `main`, make three `var`s, called `spare`, `first` and `second`. Each is a `Table<Name, u64>` with 2 slots and a queue of 1.
+2. Pass `spare` to a function that inserts the keys with ids 1, 2 and 3, and then looks up and removes each. Do that twice. The second time has no faults, so the code and the stack that the calls need are already in memory.
+3. Pass `first` to the same function, and then `second`.
+
+**Right answer.** No faults in step 3. NOTES.md's rule 5 says that no call "causes a page fault in the table's memory", and README.md says that "`new` writes to every page of the table". Neither limits the size of a key.
+
+**What it did.** Inserting id 3, which is the first call to make a move, caused 4 faults on `first` and 1 on `second`.
+
+Unlike the faults in the review above, these are in the table itself, so rule 5 doesn't hold, and warming up a spare table can't prevent them. To check that, a C program kept a table of 300 slots, with the same key, in a static variable. After `new`, `mincore` showed that 4 of that variable's pages weren't in memory. Inserting ids from 1 upward brought all 4 in at id 72, in a call of 5 steps.
+
+In new memory, at each of 512 alignments, `new` always missed a page for a key of 8 KB, once for 4 KB, and never for 1 KB or less. The size of the value made no difference.
+
+### For the owner to decide
+- **The sizing table is too hopeful for some sizes in its range.** README.md gives the longest queue and the most refusals for "tables of 100 to 1,000,000 slots", but bench/main.stet only tries 100, 10,000 and 1,000,000. Its figures are right for those. With the same loop and seed, 5,000 slots had a queue of 11 at 40%, where README.md has 7, and 143 refusals at 45%, where it has 4. So a queue of 8, chosen from that table, refused 56 keys at 40%. Across nine sizes and 20 seeds, the longest queue was 6 at 33% and 14 at 40%, so the advice of three slots for each key holds with the default queue. Should README.md name the three sizes, or the benchmark try more?
+- **A program that says `must terminate` can't advance until the moves run out.** The loop in proved.stet's `settle`, with its `decreases table.moves_left()`, is refused as `may-not-terminate` in a program that has added the package, so that program can't be released. It passes in the package's own demo/ folder, and in the importer with `claim terminates` in place of the `must` line. This may be a limit of Stet's, and README.md doesn't promise it, but flight software is likely to use that line. Should README.md mention it?
+
+### What was tried
+- Fourteen pairs of key and value types, with 600,000 drawn calls each, against a Map and a model of two sweeps, with `clear`. They had padding, nested optionals, arrays, variants, and distinct and refined keys. Every answer was right. The steps, the queue's counts and the sweeps' order were the same in development, optimized and released builds, and in JavaScript and Wasm.
+- Page faults from a C host, for 49 sizes of key and value, with keys of up to 20 KB and values of up to 70 KB, and with new pages for every allocation. Only the keys above had any. Starting a child process after startup caused none.
+- The machine's own instructions, which README.md says aren't tested, for sampled calls on overfull tables of 300 to 30 million slots. The counts didn't grow with the table. `clear` took 32 at every size, or 42 with two sweeps, and no call took over 1,300. The memory for slots and sweeps was as README.md says.
+- Values of up to 8 MB, and of up to 64 KB in tasks. None ran out of stack, or was slow to build.
+- Importers with `must not panic`, `must terminate` and claims of their own about `insert`, `remove`, `clear` and sweeps, for four types of key. Those were proved, as were `stet prove deps`, and demo/expiry.stet in an importer with `must terminate`.
