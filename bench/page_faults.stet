@@ -3,14 +3,7 @@
 
 import cuckoo { Limits, Table }
 import error
-import io
-
-// The minor faults are the tenth field, and the second is a name that may have spaces.
-fn faults_so_far() -> Int {
-  status = io.read_text("/proc/self/stat")
-  (_, fields) = status.cut_last(')')
-  fields?.words().get(7)?.to_int() else panic("the count of faults can't be read")
-}
+import ./faults { Name, faults_so_far, name_for }
 
 // Overfills the table and then empties it, so that entries go all round the queue. If it has
 // sweeps, they're under way throughout, and each goes through the full table. It's then cleared and
@@ -69,6 +62,32 @@ fn check<V: Plain>(limits: Limits, sweeps: Size, value: V) {
   }
 }
 
+// The third key makes the table's first moves. Returns the faults.
+fn use_three_keys<n>(edit table: Table<Name<n>, u64>) -> Int {
+  before = faults_so_far()
+  for id in 1..=3 { _ = table.insert(name_for<n>(id), 1) }
+  for id in 1..=3 {
+    if table.get(name_for<n>(id)).value is none { panic("a key was lost") }
+    _ = table.remove(name_for<n>(id))
+  }
+
+  faults_so_far() - before
+}
+
+// These tables are on the stack, in pages that nothing has written to before.
+fn check_locals<n>(sweeps: Size) {
+  limits = Limits { slots: 2, queue_capacity: 1 }
+  var spare = Table<Name<n>, u64>.new(limits, sweeps: sweeps)
+  var first = Table<Name<n>, u64>.new(limits, sweeps: sweeps)
+  var second = Table<Name<n>, u64>.new(limits, sweeps: sweeps)
+  for _ in 0..2 { _ = use_three_keys(edit spare) }
+
+  faults = [use_three_keys(edit first), use_three_keys(edit second)]
+  if faults != [0, 0] {
+    fail error.other("{faults} faults, with keys of {n} more bytes")
+  }
+}
+
 fn main() {
   [case, count] = Env.args() else panic("name one case, and a number of sweeps")
   sweeps = count.to_int() else panic("the number of sweeps can't be read")
@@ -77,6 +96,9 @@ fn main() {
     "large-slots" => check(Limits { slots: 150 }, sweeps, [u64(1); 1024])
     "large-queue" => check(Limits { slots: 2, queue_capacity: 100 }, sweeps, [u64(1); 1024])
     "least-limits" => check(Limits { slots: 2, queue_capacity: 1 }, sweeps, [u64(1); 4096])
+    "locals-4k" => check_locals<4096>(sweeps)
+    "locals-8k" => check_locals<8192>(sweeps)
+    "locals-20k" => check_locals<20_480>(sweeps)
     else => panic("there's no such case")
   }
 }

@@ -8,6 +8,7 @@ import sys
 import tempfile
 
 CASES = ["small-values", "large-slots", "large-queue", "least-limits"]
+CASES += ["locals-4k", "locals-8k", "locals-20k"]
 PR_SET_THP_DISABLE = 41
 
 if sys.platform != "linux":
