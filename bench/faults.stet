@@ -1,7 +1,11 @@
 // What the programs that count page faults have in common.
 
+import cuckoo { Table }
 import io
+import random
 import cuckoo/hashing { Hashed }
+
+const drawn_call_count = 3000
 
 // A key of any size, which is hashed by its id alone.
 pub data Name<n> { id: u16, rest: [u8; n] }
@@ -11,6 +15,60 @@ pub Name<n> is Hashed {
 }
 
 pub fn name_for<n>(id: Int) -> Name<n> { Name { id: u16(id), rest: [1; n] } }
+
+pub type Call<K: Hashed> =
+  | get(K)
+  | insert(K)
+  | remove(K)
+  | advance
+  | clear
+  | start_sweep(Int)
+  | continue_sweep(Int)
+
+// Makes a call, and returns its steps.
+pub fn make<K: Hashed, V: Plain>(edit table: Table<K, V>, call: Call<K>, value: V) -> Int {
+  match call {
+    :get(key) => table.get(key).steps
+    :insert(key) => table.insert(key, value).steps catch refusal { refusal.steps }
+    :remove(key) => table.remove(key).steps
+    :advance => table.advance()
+    :clear => table.clear().steps
+    :start_sweep(sweep) => table.start_sweep(sweep) catch _ { 0 }
+    :continue_sweep(sweep) => table.continue_sweep(sweep).steps catch _ { 0 }
+  }
+}
+
+// Most calls are insertions, so that a table of 300 slots overfills between emptyings.
+pub fn draw_call<K: Hashed>(edit rng: random.Rng, sweeps: Size, key_for: fn(Int) -> K) -> Call<K> {
+  key = key_for(rng.below(400))
+  match rng.below(if sweeps == 0 { 800 } else { 1000 }) {
+    0 => :clear
+    1..=49 => :advance
+    50..=149 => :get(key)
+    150..=249 => :remove(key)
+    250..=799 => :insert(key)
+    800..=809 => :start_sweep(rng.below(sweeps))
+    else => :continue_sweep(rng.below(sweeps))
+  }
+}
+
+// The faults of some drawn calls, which are the same calls for the same seed.
+pub fn faults_of_drawn_calls<K: Hashed, V: Plain>(
+  edit table: Table<K, V>,
+  seed: u64,
+  key_for: fn(Int) -> K,
+  value: V,
+) -> Int {
+  var rng = random.new(seed), faults = 0
+  for _ in 0..drawn_call_count {
+    call = draw_call(edit rng, table.sweep_count(), key_for)
+    before = faults_so_far()
+    _ = make(edit table, call, value)
+    faults += faults_so_far() - before
+  }
+
+  faults
+}
 
 // The minor faults are the tenth field, and the second is a name that may have spaces.
 pub fn faults_so_far() -> Int {

@@ -3,7 +3,8 @@
 
 import cuckoo { Limits, Table }
 import error
-import ./faults { Name, faults_so_far, name_for }
+import cuckoo/hashing { Hashed }
+import ./faults { Name, faults_of_drawn_calls, faults_so_far, name_for }
 
 // Overfills the table and then empties it, so that entries go all round the queue. If it has
 // sweeps, they're under way throughout, and each goes through the full table. It's then cleared and
@@ -88,6 +89,27 @@ fn check_locals<n>(sweeps: Size) {
   }
 }
 
+// The first table is given the very calls that the others will be, which brings in all their code
+// and stack. So any fault after that is in a table's own memory, wherever that table is kept.
+fn check_drawn<K: Hashed, V: Plain>(sweeps: Size, key_for: fn(Int) -> K, value: V) {
+  limits = Limits { slots: 300 }
+  var first = Table<K, V>.new(limits, sweeps: sweeps)
+  var local = Table<K, V>.new(limits, sweeps: sweeps)
+  var boxed = Box.of(Table<K, V>.new(limits, sweeps: sweeps))
+  var listed = List.filled_by(1, _ => Table<K, V>.new(limits, sweeps: sweeps))
+  _ = faults_of_drawn_calls(edit first, 0, key_for, value)
+
+  faults = [
+    faults_of_drawn_calls(edit local, 0, key_for, value),
+    faults_of_drawn_calls(edit boxed.value, 0, key_for, value),
+    faults_of_drawn_calls(edit listed[0], 0, key_for, value),
+  ]
+
+  if faults != [0, 0, 0] {
+    fail error.other("{faults} faults in a local, a box and a list")
+  }
+}
+
 fn main() {
   [case, count] = Env.args() else panic("name one case, and a number of sweeps")
   sweeps = count.to_int() else panic("the number of sweeps can't be read")
@@ -99,6 +121,11 @@ fn main() {
     "locals-4k" => check_locals<4096>(sweeps)
     "locals-8k" => check_locals<8192>(sweeps)
     "locals-20k" => check_locals<20_480>(sweeps)
+    "drawn-small" => check_drawn(sweeps, id => u32(id), u64(1))
+    "drawn-large-values" => check_drawn(sweeps, id => u32(id), [u64(1); 12_500])
+    "drawn-optional-values" => check_drawn<u32, [u64; 4096]?>(sweeps, id => u32(id), none)
+    "drawn-large-keys" => check_drawn(sweeps, id => name_for<100_000>(id), u64(1))
+    "drawn-large-both" => check_drawn(sweeps, id => name_for<8192>(id), [u64(1); 1024])
     else => panic("there's no such case")
   }
 }

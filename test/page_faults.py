@@ -9,6 +9,8 @@ import tempfile
 
 CASES = ["small-values", "large-slots", "large-queue", "least-limits"]
 CASES += ["locals-4k", "locals-8k", "locals-20k"]
+CASES += ["drawn-small", "drawn-large-values", "drawn-optional-values"]
+CASES += ["drawn-large-keys", "drawn-large-both"]
 PR_SET_THP_DISABLE = 41
 
 if sys.platform != "linux":
@@ -27,5 +29,5 @@ with tempfile.TemporaryDirectory() as folder:
 
     # Each case has its own process, so that it can't be given pages that another has used.
     runs = [[program, case, sweeps] for case in CASES for sweeps in ("0", "2")]
-    codes = [subprocess.run(run).returncode for run in runs]
-    sys.exit(1 if any(codes) else 0)
+    failed = [run[1:] for run in runs if subprocess.run(run).returncode != 0]
+    sys.exit(f"these cases failed: {failed}" if failed else 0)
