@@ -13,7 +13,7 @@ None.
 4. A new key is refused exactly when the queue is full, even if it has an empty slot, and a refusal
    changes nothing, not even a sweep. Replacing a value is never refused.
 5. After startup, no call allocates or frees memory, panics, or causes a page fault in the table's
-   memory.
+   memory, whatever the size of a key or a value.
 6. An endless chain of moves is parked, even if keys keep being added and removed, so it can't block
    the other entries for good. If a removal makes room for a parked entry, later moves give it a
    slot.

@@ -40,7 +40,7 @@ A **step** is a look at one slot or queued entry, the storing or removal of your
 
 A **value** is any type that owns no memory. A **key** is an integer, or such a type with a line for `hashing.Hashed`. demo/main.stet has one, in a control loop with a budget of steps. Build your hash from the integers' as it does, since the slots come from the high bits of each 32-bit half: a hash that just returns a small id gives every key the same two. The built-in hash isn't meant to resist an attacker, who could cause refusals, but not a slow call or a lost key.
 
-**Page faults.** `new` writes to every page of the table, whatever the size of a value. It can't do that for your program's code or stack, where a large value is copied. So at startup, make a spare table of the same types with 2 slots and a queue of 1, and insert, look up and remove three keys, with the code that your loop will use. Making each call just once isn't enough, since that makes no moves. If you use sweeps, give the spare table as many, start them before the insertions, and run a whole sweep before the removals. If you use `clear`, end by calling it and inserting the keys again. Also lock the program's memory if the system can swap.
+**Page faults.** `new` writes to every page of the table, whatever the size of a key or a value. It can't do that for your program's code or stack, where a large value is copied. So at startup, make a spare table of the same types with 2 slots and a queue of 1, and insert, look up and remove three keys, with the code that your loop will use. Making each call just once isn't enough, since that makes no moves. If you use sweeps, give the spare table as many, start them before the insertions, and run a whole sweep before the removals. If you use `clear`, end by calling it and inserting the keys again. Also lock the program's memory if the system can swap.
 
 **After a refusal,** call `advance()` before you try again, since a refused call makes no moves. If that returns 0, the queue is full of parked entries, and only a removal or `clear()` can make room.
 

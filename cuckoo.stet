@@ -113,7 +113,7 @@ pub unique type Table<K: Hashed, V: Plain> {
   claim every key: K { @slots.get(key) is none or @queue.get(key) is none }
 
   // No chain goes on for ever, whatever keys are added and removed meanwhile.
-  claim @queue.chain.moves <= longest_chain(@slots.count())
+  claim @queue.chain().moves <= longest_chain(@slots.count())
 
   // No entry stays parked when there may be room for it.
   claim @is_retry_due or is_rightly_parked(@slots, @queue)
@@ -163,7 +163,7 @@ pub spec fn Table.value_of(self, key: K) -> V? { @slots.get(key) else @queue.get
 // The most moves that can be made before there's nothing left to do, if no key is added or removed
 // meanwhile. It's for use in claims.
 pub spec fn Table.moves_left(self) -> Int {
-  claim 0 <= result <= @queue.chain.moves + 2 * @queued() * (12 * @limits.slots + 32)
+  claim 0 <= result <= @queue.chain().moves + 2 * @queued() * (12 * @limits.slots + 32)
 
   moves_needed(@slots, @queue, @is_retry_due)
 }
@@ -485,7 +485,7 @@ inline fn Table.store(edit self, probe: Probe<K>, value: V) -> Answer<V> fails Q
   }
 
   claim if previous is not none { @moves_left() == (old self).moves_left() }
-  claim @queue.chain.moves == old @queue.chain.moves
+  claim @queue.chain().moves == (old @queue).chain().moves
   claim if succeeds { 1 <= result.steps <= 3 + @limits.queue_capacity }
   claim if succeeds { has_taken<K, V>(result.steps) }
   claim if fails QueueFull { steps } { 1 <= steps <= 2 + @queued() and has_taken<K, V>(steps) }
@@ -515,7 +515,7 @@ inline fn Table.erase(edit self, probe: Probe<K>) -> Answer<V> {
   claim @carries_sweeps_from(old self)
   claim identical(@outline(), (old self).outline().with_erased(probe.key))
   claim if result.value is none { identical(self, old self) }
-  claim @queue.chain.moves == old @queue.chain.moves or (old @queue).is_head(probe.key)
+  claim @queue.chain().moves == (old @queue).chain().moves or (old @queue).is_head(probe.key)
   claim 1 <= result.steps <= 3 + @limits.queue_capacity
   claim has_taken<K, V>(result.steps)
 
@@ -567,9 +567,9 @@ inline fn Table.add(edit self, probe: Probe<K>, value: V) {
 inline fn Table.choose_head(edit self) {
   claim every key: K { identical(@value_of(key), (old self).value_of(key)) }
   claim @size == old @size and @queued() == (old self).queued()
-  claim @queue.chain.moves < @limits.max_chain_moves()
-  claim if old @queue.chain.moves < @limits.max_chain_moves() {
-    @queue.chain.moves == old @queue.chain.moves
+  claim @queue.chain().moves < @limits.max_chain_moves()
+  claim if (old @queue).chain().moves < @limits.max_chain_moves() {
+    @queue.chain().moves == (old @queue).chain().moves
   }
 
   claim @queue.has_head() or not @is_retry_due
@@ -579,12 +579,12 @@ inline fn Table.choose_head(edit self) {
 
   // Keys that keep being replaced can lead a chain on for ever without its repeating a move. That
   // doesn't show that there's no room for its entry, so it's owed another try.
-  if @queue.has_head() and @queue.chain.moves >= @limits.max_chain_moves() {
+  if @queue.has_head() and @queue.chain().moves >= @limits.max_chain_moves() {
     @queue.park_head()
     @is_retry_due = true
   }
 
-  if not @is_retry_due or @queue.chain.moves > 0 { return }
+  if not @is_retry_due or @queue.chain().moves > 0 { return }
 
   // A retry waits for the other entries, so that steady removals can't starve them. It doesn't wait
   // for ever, so that steady insertions can't starve the parked ones.
@@ -599,7 +599,7 @@ inline fn Table.choose_head(edit self) {
 // The displaced entry takes the head's place in the queue, so a move never needs more room.
 inline fn Table.move_head(edit self, probe: Probe<K>) {
   require @queue.has_head()
-  proved require @queue.chain.moves < @limits.max_chain_moves()
+  proved require @queue.chain().moves < @limits.max_chain_moves()
   proved require probe == @slots.probe(@queue.head().key)
   claim Slots.put.calls.size == 1 and writes() == 2
   claim every key: K { identical(@value_of(key), (old self).value_of(key)) }
@@ -609,7 +609,7 @@ inline fn Table.move_head(edit self, probe: Probe<K>) {
   claim @carries_sweeps_from(old self)
 
   // The move is counted, unless it ends the chain.
-  claim @queue.chain.moves == old @queue.chain.moves + 1
+  claim @queue.chain().moves == (old @queue).chain().moves + 1
     or @queued() - @parked() < (old self).queued() - (old self).parked()
 
   slot = probe.slot(@queue.next_half())

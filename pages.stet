@@ -12,3 +12,15 @@ pub fn filled<T: Plain>(count: Size, item: T) -> List<T> {
   items.truncate(count)
   items
 }
+
+// One item, whose pages are all written to now. A field that holds it directly can't promise that,
+// and nor can a Box, since neither has a way to write the bytes that an empty case leaves out.
+pub type Resident<T: Plain> { items: List<T> } where items.size == 1
+
+pub fn Resident.new(item: T) -> Resident<T> {
+  claim identical(result.item(), item)
+
+  Resident { items: filled(1, item) }
+}
+
+pub fn Resident.item(self) -> edit T { @items[0] }
