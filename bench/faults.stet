@@ -1,6 +1,6 @@
 // What the programs that count page faults have in common.
 
-import cuckoo { Table }
+import cuckoo { Answer, Table }
 import io
 import random
 import cuckoo/hashing { Hashed }
@@ -25,18 +25,24 @@ pub type Call<K: Hashed> =
   | start_sweep(Int)
   | continue_sweep(Int)
 
-// Makes a call, and returns its steps.
-pub fn make<K: Hashed, V: Plain>(edit table: Table<K, V>, call: Call<K>, value: V) -> Int {
+// Makes a call, and returns its steps, and the value that it found if any.
+pub fn make<K: Hashed, V: Plain>(edit table: Table<K, V>, call: Call<K>, value: V) -> Answer<V> {
   match call {
-    :get(key) => table.get(key).steps
-    :insert(key) => table.insert(key, value).steps catch refusal { refusal.steps }
-    :remove(key) => table.remove(key).steps
-    :advance => table.advance()
-    :clear => table.clear().steps
-    :start_sweep(sweep) => table.start_sweep(sweep) catch _ { 0 }
-    :continue_sweep(sweep) => table.continue_sweep(sweep).steps catch _ { 0 }
+    :get(key) => table.get(key)
+    :insert(key) => table.insert(key, value) catch refusal { only_steps(refusal.steps) }
+    :remove(key) => table.remove(key)
+    :advance => only_steps(table.advance())
+    :clear => only_steps(table.clear().steps)
+    :start_sweep(sweep) => only_steps(table.start_sweep(sweep) catch _ { 0 })
+    :continue_sweep(sweep) => {
+      answer = table.continue_sweep(sweep) catch _ { return only_steps(0) }
+      :entry(_, found) = answer.found else return only_steps(answer.steps)
+      Answer { value: found, steps: answer.steps }
+    }
   }
 }
+
+fn only_steps<V: Plain>(steps: Int) -> Answer<V> { Answer { value: none, steps } }
 
 // Most calls are insertions, so that a table of 300 slots overfills between emptyings.
 pub fn draw_call<K: Hashed>(edit rng: random.Rng, sweeps: Size, key_for: fn(Int) -> K) -> Call<K> {

@@ -7,10 +7,16 @@ import subprocess
 import sys
 import tempfile
 
-CASES = ["small-values", "large-slots", "large-queue", "least-limits"]
-CASES += ["locals-4k", "locals-8k", "locals-20k"]
-CASES += ["drawn-small", "drawn-large-values", "drawn-optional-values"]
-CASES += ["drawn-large-keys", "drawn-large-both"]
+# The cases of each program in bench/.
+CASES = {
+    "page_faults": [
+        *["small-values", "large-slots", "large-queue", "least-limits"],
+        *["locals-4k", "locals-8k", "locals-20k"],
+        *["drawn-small", "drawn-large-values", "drawn-optional-values"],
+        *["drawn-large-keys", "drawn-large-both"],
+    ],
+    "startup_faults": ["replacement"],
+}
 PR_SET_THP_DISABLE = 41
 
 if sys.platform != "linux":
@@ -19,15 +25,18 @@ if sys.platform != "linux":
     sys.exit()
 
 with tempfile.TemporaryDirectory() as folder:
-    program = os.path.join(folder, "page_faults")
-    subprocess.run(["stet", "build", "bench/page_faults.stet", "-o", program], check=True)
+    runs = []
+    for name, cases in CASES.items():
+        program = os.path.join(folder, name)
+        subprocess.run(["stet", "build", f"bench/{name}.stet", "-o", program], check=True)
 
-    # One huge page would hide hundreds of small ones that startup had missed. The program inherits
+        # Each case has its own process, so that it can't be given pages that another has used.
+        runs += [[program, case, sweeps] for case in cases for sweeps in ("0", "2")]
+
+    # One huge page would hide hundreds of small ones that startup had missed. The programs inherit
     # this setting.
     if ctypes.CDLL(None).prctl(PR_SET_THP_DISABLE, 1, 0, 0, 0) != 0:
         sys.exit("huge pages couldn't be turned off")
 
-    # Each case has its own process, so that it can't be given pages that another has used.
-    runs = [[program, case, sweeps] for case in CASES for sweeps in ("0", "2")]
     failed = [run[1:] for run in runs if subprocess.run(run).returncode != 0]
     sys.exit(f"these cases failed: {failed}" if failed else 0)
