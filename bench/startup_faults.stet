@@ -4,7 +4,7 @@
 import cuckoo { Limits, Table }
 import error
 import cuckoo/hashing { Hashed }
-import ./faults { Call, faults_so_far, make }
+import ./faults { faults_of_drawn_calls, faults_so_far, make, name_for }
 
 // Calls `body` with a table of 300 slots, after README.md's startup.
 fn after_startup<K: Hashed, V: Plain, E>(
@@ -48,11 +48,23 @@ fn check_replacement(sweeps: Size) {
   })
 }
 
+fn check_drawn<K: Hashed, V: Plain>(sweeps: Size, key_for: pure fn(Int) -> K, value: V) {
+  after_startup(sweeps, key_for, value, (edit table) => {
+    faults = faults_of_drawn_calls(edit table, 0, key_for, value)
+    if faults > 0 { fail error.other("drawn calls caused {faults} faults") }
+  })
+}
+
 fn main() {
   [case, count] = Env.args() else panic("name one case, and a number of sweeps")
   sweeps = count.to_int() else panic("the number of sweeps can't be read")
   match case.text() {
     "replacement" => check_replacement(sweeps)
+    "values-8" => check_drawn(sweeps, id => u32(id), u64(1))
+    "values-4k" => check_drawn(sweeps, id => u32(id), [u64(1); 512])
+    "values-32k" => check_drawn(sweeps, id => u32(id), [u64(1); 4096])
+    "keys-20k" => check_drawn(sweeps, id => name_for<20_480>(id), u64(1))
+    "both-32k" => check_drawn(sweeps, id => name_for<32_768>(id), [u64(1); 4096])
     else => panic("there's no such case")
   }
 }
