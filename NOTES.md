@@ -30,6 +30,8 @@ None.
     over, unless it's inserted again. It's never refused, and can be done any number of times.
 13. An emptied table accepts and refuses the same keys as a new one with the same limits and seed,
     and gives the same values and counts of queued and parked entries.
+14. After the startup that README.md gives, and within the limits that it states, no call causes any
+    page fault. Those limits allow keys and values of up to 32 KB at least.
 
 ## Other rules
 - Parked entries count toward the queue's capacity.

@@ -40,9 +40,49 @@ A **step** is a look at one slot or queued entry, the storing or removal of your
 
 A **value** is any type that owns no memory. A **key** is an integer, or such a type with a line for `hashing.Hashed`. demo/main.stet has one, in a control loop with a budget of steps. Build your hash from the integers' as it does, since the slots come from the high bits of each 32-bit half: a hash that just returns a small id gives every key the same two. The built-in hash isn't meant to resist an attacker, who could cause refusals, but not a slow call or a lost key.
 
-**Page faults.** `new` writes to every page of the table, whatever the size of a key or a value. It can't do that for your program's code or stack, where a large value is copied. So at startup, make a spare table of the same types with 2 slots and a queue of 1, and insert, look up and remove three keys, with the code that your loop will use. Making each call just once isn't enough, since that makes no moves. If you use sweeps, give the spare table as many, start them before the insertions, and run a whole sweep before the removals. If you use `clear`, end by calling it and inserting the keys again. Also lock the program's memory if the system can swap.
-
 **After a refusal,** call `advance()` before you try again, since a refused call makes no moves. If that returns 0, the queue is full of parked entries, and only a removal or `clear()` can make room.
+
+## Startup without page faults
+`new` writes to every page of the table, whatever the size of a key or a value. But a call also needs your program's stack and code, so start like this. No call then causes a page fault.
+
+```stet
+import flight/cuckoo { Limits, Table }
+import flight/cuckoo/warm_up { Call }
+
+type Frame = [u64; 4096]
+
+// Every call goes through this routine.
+fn make(edit frames: Table<u32, Frame>, call: Call<u32>, frame: Frame) -> Int {
+  match call {
+    :get(key) => frames.get(key).steps
+    :insert(key) => frames.insert(key, frame).steps catch refusal { refusal.steps }
+    :remove(key) => frames.remove(key).steps
+    :advance => frames.advance()
+    :clear => frames.clear().steps
+    :start_sweep(sweep) => frames.start_sweep(sweep) catch _ { 0 }
+    :continue_sweep(sweep) => frames.continue_sweep(sweep).steps catch _ { 0 }
+  }
+}
+
+fn main() {
+  warm_up.with_stack(() => {
+    var frames = Table<u32, Frame>.new(Limits { slots: 300 })
+    frame: Frame = [0; 4096]
+    warm_up.rehearse(frames, [1, 2, 3, 4], (edit spare, call) => {
+      _ = make(edit spare, call, frame)
+    })
+
+    // Your loop goes here.
+    for _ in 0..2 { Console.print("{make(edit frames, :insert(7), frame)} steps") }
+  })
+}
+```
+
+`with_stack` writes to the next 2 MiB of the stack, and runs your code there. `rehearse` has your routine make every kind of call on a spare table, with any four different keys, and leaves your own table alone. These are the limits:
+- **Make every call through the routine that you rehearsed.** Calls are compiled into their callers, so one that's written elsewhere has code of its own. The routine can return whatever you need, but mustn't be `inline` or take a closure. Rehearse once for each type of table.
+- **Keep the loop and its variables inside `with_stack`.** They and the calls have to fit in its 2 MiB. With keys and values of 32 KB each, the calls take about 400 KB. Larger ones take more in proportion, and aren't tested.
+- **Wait with `Timer.sleep`, and don't use `tasks`.** In a program that has tasks, Stet may give the unused stack back to the system during a wait.
+- **The system has to leave the pages in place,** so lock the program's memory if it can swap.
 
 ## Emptying the table
 `clear()` removes every key in one step, however large the table is. It's never refused, and you can call it any number of times.
@@ -164,7 +204,7 @@ The proofs about moves are in proofs/. Start with walk.stet, which is the model 
 
 ## What's only tested
 - A step's work doesn't grow with the table, the queue or the chain, and that includes `clear`'s one step. test/step_work.py counts the work of each kind of call at two sizes, with and without sweeps. It uses Stet's count of work, and not the machine's instructions or time.
-- After a startup like the one above, calls cause no page faults. test/page_faults.py counts them on Linux, in an optimized build, for values of 8 bytes to 32 KB, with and without sweeps.
+- No call causes a page fault in the table's memory, and after the startup above, none causes any. test/page_faults.py counts them on Linux, in an optimized build, with and without sweeps. It tries keys and values of up to 100 KB for the first, and 32 KB for the second.
 - A queued entry that there's room for, whether it's waiting or parked, gets its slot while other keys keep being added and removed. tests/traffic.tests tries that with repeating cycles of calls, on a table of 8 slots.
 - Every answer, step count and refusal is the same as that of a plain table, in tests/plain.tests. That covers the order in which entries are worked on, and that an emptied table takes the same steps as a new one.
 - A table with sweeps gives the other calls the same answers, step counts and refusals as one without. A sweep's order is repeated by the same seed and calls, whatever another sweep does. Both are in tests/sweep_model.tests.

@@ -4,6 +4,7 @@ import cuckoo { Answer, Table }
 import io
 import random
 import cuckoo/hashing { Hashed }
+import cuckoo/warm_up { Call }
 
 const drawn_call_count = 3000
 
@@ -15,15 +16,6 @@ pub Name<n> is Hashed {
 }
 
 pub fn name_for<n>(id: Int) -> Name<n> { Name { id: u16(id), rest: [1; n] } }
-
-pub type Call<K: Hashed> =
-  | get(K)
-  | insert(K)
-  | remove(K)
-  | advance
-  | clear
-  | start_sweep(Int)
-  | continue_sweep(Int)
 
 // Makes a call, and returns its steps, and the value that it found if any.
 pub fn make<K: Hashed, V: Plain>(edit table: Table<K, V>, call: Call<K>, value: V) -> Answer<V> {

@@ -1,5 +1,6 @@
 import cuckoo { Limits, Table }
 import random
+import cuckoo/warm_up
 
 fn kind_of(call: Call<u32>, table: Table<u32, u8>) -> Str {
   match call {
@@ -36,6 +37,18 @@ test "the drawn calls are of every kind" {
     kinds.add(kind_of(call, table))
     _ = make(edit table, call, 0)
   }
+
+  expect kinds.size == if sweeps == 0 { 11 } else { 13 }
+}
+
+test "a rehearsal has every kind of call too" {
+  sweeps = each(0, 2)
+  var kinds = Set<Text>()
+  table = Table<u32, u8>.new(Limits { slots: 300 }, sweeps: sweeps)
+  warm_up.rehearse(table, [1, 2, 3, 4], (edit spare, call) => {
+    kinds.add(kind_of(call, spare))
+    _ = make(edit spare, call, 0)
+  })
 
   expect kinds.size == if sweeps == 0 { 11 } else { 13 }
 }

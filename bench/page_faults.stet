@@ -1,5 +1,5 @@
-// Counts the page faults of calls after startup, and fails if there are any. test/page_faults.py
-// builds and runs it.
+// Fails if a call causes a page fault in a table's own memory. It does without `warm_up`, which
+// would hide any in a table on the stack. test/page_faults.py builds and runs it.
 
 import cuckoo { Limits, Table }
 import error
@@ -43,8 +43,8 @@ fn use_up<V: Plain>(edit table: Table<Int, V>, value: V) {
 }
 
 fn check<V: Plain>(limits: Limits, sweeps: Size, value: V) {
-  // The first round brings in the code and the stack, as README.md advises. Its table is kept, so
-  // that the second can't be given pages that have been used.
+  // The first round brings in the code and the stack. Its table is kept, so that the second can't
+  // be given pages that have been used.
   var tables = List<Table<Int, V>>(), at_startup = 0, afterward = 0
   for round, round_limits in [Limits { slots: 2, queue_capacity: 1 }, limits] {
     before = faults_so_far()

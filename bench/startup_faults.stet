@@ -3,31 +3,27 @@
 
 import cuckoo { Limits, Table }
 import error
+import io
 import cuckoo/hashing { Hashed }
+import cuckoo/warm_up
 import ./faults { faults_of_drawn_calls, faults_so_far, make, name_for }
 
 // Calls `body` with a table of 300 slots, after README.md's startup.
-fn after_startup<K: Hashed, V: Plain, E>(
+fn after_startup<K: Hashed, V: Plain>(
   sweeps: Size,
   key_for: fn(Int) -> K,
   value: V,
-  body: fn(edit Table<K, V>) fails E,
-) fails E {
-  var table = Table<K, V>.new(Limits { slots: 300 }, sweeps: sweeps)
-  var spare = Table<K, V>.new(Limits { slots: 2, queue_capacity: 1 }, sweeps: sweeps)
-  for sweep in 0..sweeps { _ = make(edit spare, :start_sweep(sweep), value) }
-  for id in 1..=3 { _ = make(edit spare, :insert(key_for(id)), value) }
-  for id in 1..=3 { _ = make(edit spare, :get(key_for(id)), value) }
-  for sweep in 0..sweeps {
-    for _ in 0..spare.limits.max_sweep_calls() {
-      _ = make(edit spare, :continue_sweep(sweep), value)
-    }
-  }
+  body: fn(edit Table<K, V>) fails error.Error | io.Error,
+) {
+  warm_up.with_stack(() => {
+    var table = Table<K, V>.new(Limits { slots: 300 }, sweeps: sweeps)
+    keys = [key_for(1), key_for(2), key_for(3), key_for(4)]
+    warm_up.rehearse(table, keys, (edit spare, call) => { _ = make(edit spare, call, value) })
 
-  for id in 1..=3 { _ = make(edit spare, :remove(key_for(id)), value) }
-  _ = make(edit spare, :clear, value)
-  for id in 1..=3 { _ = make(edit spare, :insert(key_for(id)), value) }
-  body(edit table)
+    // The first reading has faults of its own.
+    _ = faults_so_far()
+    body(edit table)
+  })
 }
 
 fn check_replacement(sweeps: Size) {
@@ -55,6 +51,19 @@ fn check_drawn<K: Hashed, V: Plain>(sweeps: Size, key_for: pure fn(Int) -> K, va
   })
 }
 
+// The loop's own variables can take nearly all of the stack that's promised, even after a sleep.
+fn check_stack() {
+  warm_up.with_stack(() => {
+    _ = faults_so_far()
+    _ = Timer.sleep(1500ms)
+    before = faults_so_far()
+    block = [u8.wrap(before); warm_up.stack_size - 65_536]
+    faults = faults_so_far() - before
+    if block.has(u8.wrap(before + 1)) { panic("the block wasn't filled") }
+    if faults > 0 { fail error.other("the stack had {faults} faults") }
+  })
+}
+
 fn main() {
   [case, count] = Env.args() else panic("name one case, and a number of sweeps")
   sweeps = count.to_int() else panic("the number of sweeps can't be read")
@@ -65,6 +74,7 @@ fn main() {
     "values-32k" => check_drawn(sweeps, id => u32(id), [u64(1); 4096])
     "keys-20k" => check_drawn(sweeps, id => name_for<20_480>(id), u64(1))
     "both-32k" => check_drawn(sweeps, id => name_for<32_768>(id), [u64(1); 4096])
+    "stack" => check_stack()
     else => panic("there's no such case")
   }
 }

@@ -15,7 +15,10 @@ CASES = {
         *["drawn-small", "drawn-large-values", "drawn-optional-values"],
         *["drawn-large-keys", "drawn-large-both"],
     ],
-    "startup_faults": ["replacement", "values-8", "values-4k", "values-32k", "keys-20k", "both-32k"],
+    "startup_faults": [
+        *["replacement", "stack"],
+        *["values-8", "values-4k", "values-32k", "keys-20k", "both-32k"],
+    ],
 }
 PR_SET_THP_DISABLE = 41
 

@@ -1,0 +1,26 @@
+#!/bin/sh
+# README.md's examples have to work as they're written, in a program with the strictest `must` lines.
+set -e
+
+package=$PWD
+program=$(mktemp -d)
+trap 'rm -rf "$program"' EXIT
+cd "$program"
+stet new . tool empty
+stet add "$package" flight/cuckoo
+rm -f src/*.tests
+
+# Prints the first example under a heading.
+example() {
+  sed -n "/^## $1\$/,/^\`\`\`\$/p" "$package/README.md" | sed '1,/^```stet$/d; $d'
+}
+
+# Releases the program on standard input, and checks what it prints.
+expect_output() {
+  { printf 'must not panic\nmust terminate\n\n'; cat; } > src/main.stet
+  stet release
+  [ "$(out/main)" = "$1" ]
+}
+
+example 'Startup without page faults' | expect_output "3 steps
+2 steps"
