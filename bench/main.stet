@@ -1,4 +1,4 @@
-// Times the table beside a Map, and shows how much of its queue each load needs.
+// Times the table beside a Map.
 
 import cuckoo { Limits, Table }
 
@@ -37,32 +37,6 @@ fn compare_with_map(key_count: Size) {
 
 fn scattered(n: Int, key_count: Size) -> Int { ((n * 2_654_435_761) >> 7) & (key_count - 1) }
 
-// Holds a table at one load, by removing the oldest key before each new one.
-fn measure_queue(slots: Size, percent: Int) {
-  limits = Limits { slots }
-  key_count = slots * percent / 100
-  var table = Table<Int, Int>.new(limits), refusals = 0, most_queued = 0, most_steps = 0
-  for key in 0..turnover_count {
-    most_steps = max(most_steps, table.remove(key - key_count).steps)
-    steps = (table.insert(key, key).steps) catch refusal {
-      refusals += 1
-      refusal.steps
-    }
-
-    most_steps = max(most_steps, steps)
-    most_queued = max(most_queued, table.queued())
-  }
-
-  Console.print(
-    "  {percent}% full: {refusals} refused, at most {most_queued} queued"
-      + " and {most_steps} of {limits.max_steps()} steps"
-  )
-}
-
 fn main() {
   for key_count in [1 << 10, 1 << 16, 1 << 23] { compare_with_map(key_count) }
-  for slots in [100, 10_000, 1_000_000] {
-    Console.print("{turnover_count} insertions in {slots} slots")
-    for percent in [25, 33, 40, 45, 50, 60] { measure_queue(slots, percent) }
-  }
 }
