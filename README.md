@@ -131,14 +131,16 @@ fn expire(edit tracks: Table<u32, Track>, now: Int, budget: Int) -> Int {
 ```
 
 ## Sizing and speed
-Allow three slots for each key, since a large table can't be much more than half full. bench/main.stet makes five million insertions into tables of 100 to 1,000,000 slots, with the default limits (a queue of 16, and 4 moves), and removes the oldest key each time.
+Allow three slots for each key, since a large table can't be much more than half full. bench/sizing.stet makes five million insertions of consecutive 64-bit keys, with the default limits (a queue of 16, and 4 moves), and removes the oldest key each time. These are the worst results of 500 runs at each load, which slow/sizing.py repeats. It tries seeds 0 to 19 with each of 25 sizes: 100, 150, 200, 300, 500 and 700 slots, those times 10, 100 and 1,000, and 1,000,000.
 
 | Slots in use | Longest queue | Most refusals |
 |-|-|-|
-| 33% | 4 | 0 |
-| 40% | 7 | 0 |
-| 45% | 16 | 4 |
-| 50% | 16 | 1.1% |
+| 33% | 7 | 0 |
+| 40% | 14 | 0 |
+| 45% | 16 | 347 |
+| 50% | 16 | 83,402 (1.7%) |
+
+**These figures are no guarantee.** Another size, another seed, other keys or a longer run can do worse. So leave the queue room to spare, and always handle `QueueFull`. A longest queue of 16 only means that it was full.
 
 bench/tracks.stet times a control loop, whose cycle has 60 hits, 10 misses, 10 replacements, 10 removals, 10 insertions and an `advance()`. These are nanoseconds for each call, on one shared x86-64 machine. The percentiles are of calls timed alone, and include about 40 ns for reading the clock.
 
