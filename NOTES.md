@@ -32,6 +32,8 @@ None.
     and gives the same values and counts of queued and parked entries.
 14. After the startup that README.md gives, and within the limits that it states, no call causes any
     page fault. Those limits allow keys and values of up to 32 KB at least.
+15. If no key is added or removed meanwhile, `advance` returns 0 within `max_advance_calls()` calls,
+    and a program that says `must terminate` can release the loop that makes them.
 
 ## Other rules
 - Parked entries count toward the queue's capacity.

@@ -84,6 +84,17 @@ fn main() {
 - **Wait with `Timer.sleep`, and don't use `tasks`.** In a program that has tasks, Stet may give the unused stack back to the system during a wait.
 - **The system has to leave the pages in place,** so lock the program's memory if it can swap.
 
+## Finishing the moves
+This loop advances until no move is made, and is sure to get there within its limit, which is (2 × `queue_capacity` + 1) × (12 × `slots` + 32) + 1 calls. Each call has its ceiling, but the whole loop can be long.
+
+```stet
+for _ in 0..table.limits.max_advance_calls() {
+  if table.advance() == 0 { break }
+}
+```
+
+Write it this way if your program says `must terminate`. There Stet rejects a loop whose `decreases` is `table.moves_left()`, even though the package proves that the same loop ends.
+
 ## Emptying the table
 `clear()` removes every key in one step, however large the table is. It's never refused, and you can call it any number of times.
 
@@ -193,9 +204,10 @@ These hold for all limits and seeds, however poor the hash is, as long as it ret
 **Emptying**
 - `clear` never fails, says how many keys there were, and finishes every sweep. No key is then found, and the size and the queued and parked counts are 0. The limits, the seed and the number of sweeps stay.
 
-**For one type of table.** proved.stet proves five more, only for u64 values and the key whose hash can be any number.
+**For one type of table.** proved.stet proves six more, only for u64 values and the key whose hash can be any number.
 - The steps that `get`, `insert`, `remove` and `advance` report match the looks and writes that they make. A move is one write to a slot and one to the queue, and wiping a stale block is part of a write. Only the functions that steps.stet lists are counted, so a new one has to be added there.
 - `get` runs the hash once, and `advance` once for each move. `insert` and `remove` run it once, and again for each move.
+- The loop under "Finishing the moves" always ends because `advance()` returned 0, and never at its limit.
 - A sweep's call looks in one place at most, writes to no entry, and hashes nothing.
 - After `clear`, no key is found or handed over until it's inserted again, whatever other calls are made.
 - After `clear`, `get`, `insert` and `remove` give the same values and refusals as they would on a new table with the same limits and seed, given the same calls. The size and the queued and parked counts are the same too, though a sweep's order may differ.
@@ -211,4 +223,4 @@ The proofs about moves are in proofs/. Start with walk.stet, which is the model 
 - Every answer, step count and refusal is the same as that of a plain table, in tests/plain.tests. That covers the order in which entries are worked on, and that an emptied table takes the same steps as a new one.
 - A table with sweeps gives the other calls the same answers, step counts and refusals as one without. A sweep's order is repeated by the same seed and calls, whatever another sweep does. Both are in tests/sweep_model.tests.
 - The hash spreads keys well enough for a million of them to be inserted and replaced in three million slots with no refusal.
-- A program that says `must not panic` can import the package, and use its own type of key (test/importer.sh).
+- A program that says `must not panic` can import the package, and use its own type of key (test/importer.sh). With `must terminate` too, it can release the startup and the loop that finishes the moves, as they're written above (test/readme.sh).

@@ -49,6 +49,12 @@ pub fn Limits.max_steps(self) -> Int { @max_lookup_steps() + 1 + @moves_per_call
 // The most calls of `continue_sweep` that a sweep needs, counting the one that says it's finished.
 pub fn Limits.max_sweep_calls(self) -> Int { @slots + @queue_capacity + 1 }
 
+// The most calls of `advance` that it takes for one to return 0, if no key is added or removed
+// meanwhile. That allows for the chain under way, and two tries for each queued entry.
+pub fn Limits.max_advance_calls(self) -> i128 {
+  i128(1 + 2 * @queue_capacity) * i128(@max_chain_moves()) + 1
+}
+
 // A chain ends by itself within this many moves, unless keys are added or removed meanwhile.
 internal fn Limits.max_chain_moves(self) -> Int { 12 * @slots + 32 }
 

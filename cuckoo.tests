@@ -26,6 +26,7 @@ fn lay_chain(edit table: Table<Pinned, Int>, pairs: Int) -> List<Pinned> {
 test "the ceilings follow from the limits" {
   limits = Limits { slots: 100, queue_capacity: 8, moves_per_call: 3 }
   expect limits.max_lookup_steps() == 10 and limits.max_steps() == 14
+  expect limits.max_advance_calls() == 17 * 1232 + 1
 }
 
 test "each call reports the old value and its steps" {

@@ -84,6 +84,19 @@ pub fn settle(edit table: Table<AnyKey, u64>) {
   }
 }
 
+// This is README.md's loop. It always stops because no move was made, and never at its limit.
+pub fn settle_within_limit(edit table: Table<AnyKey, u64>) -> Bool {
+  claim result and table.parked() == table.queued() and table.is_best_arranged()
+
+  for calls in 0..table.limits.max_advance_calls() {
+    invariant calls + table.moves_left() < table.limits.max_advance_calls()
+
+    if table.advance() == 0 { return true }
+  }
+
+  false
+}
+
 // A sweep's call looks in one cell at most, writes to none, and hashes nothing.
 pub fn continue_sweep_steps(edit table: Table<AnyKey, u64>, sweep: Int) -> Int {
   claim if succeeds {

@@ -31,11 +31,7 @@ import flight/cuckoo { Limits, Table }
 fn main() {
   var table = Table<u32, u64>.new(Limits { slots: 2, queue_capacity: 3, moves_per_call: 1 })
   for key in 1..=5 { _ = table.insert(u32(key), 0) catch _ {} }
-  loop {
-    decreases table.moves_left()
-
-    if table.advance() == 0 { break }
-  }
+$(example 'Finishing the moves' | sed 's/^/  /')
 
   Console.print("{table.parked()} parked")
 }
