@@ -38,7 +38,11 @@ fn main() {
 
 A **step** is a look at one slot or queued entry, the storing or removal of your entry, one move, a call of a sweep, or emptying the table. Each is a fixed amount of work for a given number of sweeps, so measure its worst time on your own hardware. Besides its steps, a call that takes a key hashes it once. Each move includes one more hash.
 
-A **value** is any type that owns no memory. A **key** is an integer, or such a type with a line for `hashing.Hashed`. demo/main.stet has one, in a control loop with a budget of steps. Build your hash from the integers' as it does, since the slots come from the high bits of each 32-bit half: a hash that just returns a small id gives every key the same two. The built-in hash isn't meant to resist an attacker, who could cause refusals, but not a slow call or a lost key.
+A **value** is any type that owns no memory. A **key** is an integer, or such a type with a line for `hashing.Hashed`. demo/main.stet has one, in a control loop with a budget of steps. Build your hash from the integers' as it does, since the slots come from the high bits of each 32-bit half: a hash that just returns a small id gives every key the same two.
+
+**Warning: a few keys can shut a nearly empty table.** A full queue refuses every new key, even one whose slots are empty, and `queue_capacity` + 2 keys that share their two slots are enough to fill it. With the default queue that's 18 keys, and if the seed is known, they take seconds to find. tests/crowding.tests has 18 that shut a table of 3,000 slots while 2,998 are empty. It stays shut until some of them are removed.
+
+So if outsiders choose your ids, give `new` a seed that they can't guess, such as `Random.bytes(8).load_le64(0)`, and keep it secret. That may not defeat an attacker, since the built-in hash isn't meant to resist one, and step counts, timing and refusals show which keys collide. An attacker could cause refusals, but not a slow call or a lost key.
 
 **After a refusal,** call `advance()` before you try again, since a refused call makes no moves. If that returns 0, the queue is full of parked entries, and only a removal or `clear()` can make room.
 
