@@ -3,8 +3,6 @@
 
 pub module
 
-must not panic
-
 import ./cuckoo { Limits, Table }
 import ./hashing { Hashed }
 
