@@ -42,12 +42,12 @@ A **value** is any type that owns no memory. A **key** is an integer, or such a 
 
 **Warning: a few keys can shut a nearly empty table.** A full queue refuses every new key, even one whose slots are empty, and `queue_capacity` + 2 keys that share their two slots are enough to fill it. With the default queue that's 18 keys, and if the seed is known, they take seconds to find. tests/crowding.tests has 18 that shut a table of 3,000 slots while 2,998 are empty. It stays shut until some of them are removed.
 
-So if outsiders choose your ids, give `new` a seed that they can't guess, such as `Random.bytes(8).load_le64(0)`, and keep it secret. That may not defeat an attacker, since the built-in hash isn't meant to resist one, and step counts, timing and refusals show which keys collide. An attacker could cause refusals, but not a slow call or a lost key.
+So if outsiders choose your ids, give `new` a seed that they can't guess, such as `Random.bytes(8).load_le64(0)`, and keep it secret. That may not defeat an attacker, since the built-in hash isn't meant to resist one, and step counts, timing and refusals can show which keys collide. An attacker could cause refusals, but not a slow call or a lost key.
 
 **After a refusal,** call `advance()` before you try again, since a refused call makes no moves. If that returns 0, the queue is full of parked entries, and only a removal or `clear()` can make room.
 
 ## Startup without page faults
-`new` writes to every page of the table, whatever the size of a key or a value. But a call also needs your program's stack and code, so start like this. No call then causes a page fault.
+`new` writes to every page of the table, whatever the size of a key or a value. But a call also needs your program's stack and code, so start like this. In an optimized build or a release, no call then causes a page fault.
 
 ```stet
 import flight/cuckoo { Limits, Table }
