@@ -40,7 +40,7 @@ A **step** is a look at one slot or queued entry, the storing or removal of your
 
 A **value** is any type that owns no memory. A **key** is an integer, or such a type with a line for `hashing.Hashed`. demo/main.stet has one, in a control loop with a budget of steps. Build your hash from the integers' as it does, since the slots come from the high bits of each 32-bit half: a hash that just returns a small id gives every key the same two.
 
-**Warning: a few keys can shut a nearly empty table.** A full queue refuses every new key, even one whose slots are empty, and `queue_capacity` + 2 keys that share their two slots are enough to fill it. With the default queue that's 18 keys, and if the seed is known, they take seconds to find. tests/crowding.tests has 18 that shut a table of 3,000 slots while 2,998 are empty. It stays shut until some of them are removed.
+**Warning: a few keys can shut a nearly empty table.** A full queue refuses every new key, even one whose slots are empty, and `queue_capacity` + 2 keys that share their two slots are enough to fill it. With the default queue that's 18 keys, and if the seed is known, they take seconds to find. test/crowding.tests has 18 that shut a table of 3,000 slots while 2,998 are empty. It stays shut until some of them are removed.
 
 So if outsiders choose your ids, give `new` a seed that they can't guess, such as `Random.bytes(8).load_le64(0)`, and keep it secret. That may not defeat an attacker, since the built-in hash isn't meant to resist one, and step counts, timing and refusals can show which keys collide. An attacker could cause refusals, but not a slow call or a lost key.
 
@@ -223,8 +223,8 @@ The proofs about moves are in proofs/. Start with walk.stet, which is the model 
 ## What's only tested
 - A step's work doesn't grow with the table, the queue or the chain, and that includes `clear`'s one step. test/step_work.py counts the work of each kind of call at two sizes, with and without sweeps. It uses Stet's count of work, and not the machine's instructions or time.
 - No call causes a page fault in the table's memory, and after the startup above, none causes any. test/page_faults.py counts them on Linux, in an optimized build, with and without sweeps. It tries keys and values of up to 100 KB for the first, and 32 KB for the second.
-- A queued entry that there's room for, whether it's waiting or parked, gets its slot while other keys keep being added and removed. tests/traffic.tests tries that with repeating cycles of calls, on a table of 8 slots.
-- Every answer, step count and refusal is the same as that of a plain table, in tests/plain.tests. That covers the order in which entries are worked on, and that an emptied table takes the same steps as a new one.
-- A table with sweeps gives the other calls the same answers, step counts and refusals as one without. A sweep's order is repeated by the same seed and calls, whatever another sweep does. Both are in tests/sweep_model.tests.
+- A queued entry that there's room for, whether it's waiting or parked, gets its slot while other keys keep being added and removed. test/traffic.tests tries that with repeating cycles of calls, on a table of 8 slots.
+- Every answer, step count and refusal is the same as that of a plain table, in test/plain.tests. That covers the order in which entries are worked on, and that an emptied table takes the same steps as a new one.
+- A table with sweeps gives the other calls the same answers, step counts and refusals as one without. A sweep's order is repeated by the same seed and calls, whatever another sweep does. Both are in test/sweep_model.tests.
 - The hash spreads keys well enough for a million of them to be inserted and replaced in three million slots with no refusal.
 - A program that says `must not panic` can import the package, and use its own type of key (test/importer.sh). With `must terminate` too, it can release the startup and the loop that finishes the moves, as they're written above (test/readme.sh).
