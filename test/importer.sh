@@ -2,14 +2,7 @@
 # A program that says `must not panic` has to prove the package's guards again, for its own types
 # and without most of the package's claims. So a change can pass here and still be refused there.
 set -e
-
-package=$PWD
-program=$(mktemp -d)
-trap 'rm -rf "$program"' EXIT
-cd "$program"
-stet new . tool empty
-stet add "$package" flight/cuckoo
-rm -f src/*.tests
+. test/helpers/new_program.sh
 
 cat > src/main.stet <<'END'
 must not panic

@@ -1,14 +1,7 @@
 #!/bin/sh
 # README.md's examples have to work as they're written, in a program with the strictest `must` lines.
 set -e
-
-package=$PWD
-program=$(mktemp -d)
-trap 'rm -rf "$program"' EXIT
-cd "$program"
-stet new . tool empty
-stet add "$package" flight/cuckoo
-rm -f src/*.tests
+. test/helpers/new_program.sh
 
 # Prints the first example under a heading.
 example() {
