@@ -29,6 +29,32 @@ test "the ceilings follow from the limits" {
   expect limits.max_advance_calls() == 17 * 1232 + 1
 }
 
+test "the ceilings hold for the least limits, and for ones too large to make a table with" {
+  least = Limits { slots: 2, queue_capacity: 1, moves_per_call: 1 }
+  expect least.max_lookup_steps() == 3 and least.max_steps() == 5
+  expect least.max_sweep_calls() == 4 and least.max_advance_calls() == 169
+
+  huge = Limits { slots: 1_000_000_000_000, queue_capacity: 1_000_000 }
+  expect huge.max_advance_calls() == 24_000_012_000_064_000_033
+}
+
+test "a stored `none` isn't mistaken for a missing key" {
+  var table = Table<u32, u8?>.new(Limits { slots: 30 })
+  expect table.insert(7, none).value is none and table.size == 1
+  expect table.get(7).value is some(none) and table.get(8).value is none
+  expect table.insert(7, 5).value is some(none) and table.size == 1
+  expect table.remove(7).value is some(some(5)) and table.size == 0
+}
+
+test "removing a key that isn't there still makes moves" {
+  var table = Table<u32, u8>.new(Limits { slots: 2, queue_capacity: 3, moves_per_call: 1 })
+  expect List.filled_by(3, n => table.insert(u32(n + 1), 0).steps) == [3, 3, 4]
+  for removal in 1..=7 {
+    expect table.remove(9) == Answer { value: none, steps: if removal <= 5 { 4 } else { 3 } }
+    expect table.parked() == Int(removal >= 5) and table.size == 3
+  }
+}
+
 test "each call reports the old value and its steps" {
   var table = pinned_table(4, 1)
   expect table.get(pinned(0, 0)) == Answer { value: none, steps: 2 }

@@ -1,3 +1,5 @@
+import ./bench/faults { make }
+
 type Abort {}
 
 test "the body runs once, and its failure is passed on" {
@@ -8,4 +10,17 @@ test "the body runs once, and its failure is passed on" {
   }) fails Abort {}
 
   expect runs == 1
+}
+
+test "a rehearsal leaves the table and its sweep alone" {
+  var table = Table<u32, u8>.new(Limits { slots: 30 }, sweeps: 1)
+  for key in 1..=3 { _ = table.insert(u32(key), u8(10 * key)) }
+  _ = table.start_sweep(0)
+  rehearse(table, [1, 2, 3, 4], (edit spare, call) => { _ = make(edit spare, call, 99) })
+  expect table.size == 3 and table.get(4).value is none
+
+  answers = List.filled_by(47, _ => table.continue_sweep(0).found)
+  entries =
+    answers.filter_map(found => if found is :entry(key, value) { (key, value) } else { none })
+  expect entries.sorted() == [(1, 10), (2, 20), (3, 30)] and answers[46] is :finished
 }

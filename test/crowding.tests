@@ -23,6 +23,15 @@ test "eighteen keys shut a nearly empty table" {
   expect table.size == 18
 }
 
+test "removing one of the eighteen opens the table again" {
+  var table = table_with_crowd(0)
+  _ = table.remove(0)
+  while table.advance() > 0 {}
+  expect table.size == 17 and table.parked() == 15
+  for key in 1..=100 { expect table.insert(u32(key), 0) succeeds }
+  expect table.size == 117
+}
+
 test "another seed spreads the same keys" {
   var table = table_with_crowd(1)
   for key in 1..=1000 { _ = table.insert(u32(key), 0) }

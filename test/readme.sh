@@ -15,6 +15,9 @@ expect_output() {
   [ "$(out/main)" = "$1" ]
 }
 
+# The first example says what it prints in the comments on those lines.
+example 'Use' | expect_output "$(example 'Use' | sed -n 's|.*Console\.print(.*  // ||p')"
+
 example 'Startup without page faults' | expect_output "3 steps
 2 steps"
 
