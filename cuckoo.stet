@@ -304,7 +304,7 @@ pub fn Table.clear(edit self) -> Cleared {
   claim never allocates
   claim never frees
 
-  @slots.clear_all()
+  @slots.clear()
   @queue.clear()
   @sweeps.finish_all()
   (@is_retry_due, @retry_delay) = (false, 0)
@@ -529,7 +529,7 @@ inline fn Table.erase(edit self, probe: Probe<K>) -> Answer<V> {
   match search.place {
     :in_slot(slot) => {
       prove @outline().seat_of(probe.key) == slot
-      @slots.clear(probe, slot)
+      @slots.remove(probe, slot)
     }
     :in_queue(position) => {
       prove @outline().seat_of(probe.key) is none and @queue.line().keys.find(probe.key) == position

@@ -254,7 +254,7 @@ pub inline fn Slots.set_value(edit self, probe: Probe<K>, slot: Size, value: V) 
   @cells[slot] = :used(probe.key, value)
 }
 
-pub inline fn Slots.clear(edit self, probe: Probe<K>, slot: Size) {
+pub inline fn Slots.remove(edit self, probe: Probe<K>, slot: Size) {
   proved require @matches(probe, slot) and @look(probe, slot) is not none
   claim @get(probe.key) is none and @filled() == (old self).filled() - 1
   claim identical(@seats(), (old self).seats().with_item_at(slot, none))
@@ -269,7 +269,7 @@ pub inline fn Slots.clear(edit self, probe: Probe<K>, slot: Size) {
   @tags[slot] = empty_tag
 }
 
-pub fn Slots.clear_all(edit self) {
+pub fn Slots.clear(edit self) {
   claim @filled() == 0 and every key: K { @get(key) is none }
 
   @stale_blocks.restart()

@@ -30,22 +30,22 @@ test "an entry displaces its slot's occupant, and leaves the other half alone" {
   expect slots.put(third, 0, 30) == Entry<Int, u8> { key: 1, value: 10 }
   expect slots.look(first, 0) is none and slots.look(third, 0) == 30
 
-  slots.clear(third, 0)
+  slots.remove(third, 0)
   expect slots.is_free(0) and slots.look(second, 1) == 20
 }
 
-test "an entry that was cleared isn't found or displaced" {
+test "an entry that was removed isn't found or displaced" {
   var slots = Slots<Int, u8>.new(2, 0)
   probe = slots.probe(1)
   _ = slots.put(probe, 0, 10)
-  slots.clear(probe, 0)
+  slots.remove(probe, 0)
   expect slots.look(probe, 0) is none
   expect slots.put(slots.probe(2), 0, 20) is none
 }
 
 // These fill up to three blocks, and the last is often short.
 type SomeSlots = Int where 2 <= it <= 3 * block_size
-type Call = put(u8, Half) | clear_all
+type Call = put(u8, Half) | clear
 
 test "slots that are emptied agree with a list" (count: SomeSlots, seed: u64, calls: List<Call>) {
   var slots = Slots<Int, u8>.new(count, seed), model = List<Entry<Int, u8>?>.filled(count, none)
@@ -56,8 +56,8 @@ test "slots that are emptied agree with a list" (count: SomeSlots, seed: u64, ca
         displaced = slots.put(slots.probe(key), slot, value)
         expect displaced == replace(edit model[slot], Entry { key, value })
       }
-      :clear_all => {
-        slots.clear_all()
+      :clear => {
+        slots.clear()
         model.fill(none)
       }
     }
@@ -72,7 +72,7 @@ test "an entry from before the slots were emptied isn't found when its neighbor 
   var slots = Slots<Int, u8>.new(2, 0)
   (first, second) = (slots.probe(1), slots.probe(2))
   _ = slots.put(first, 0, 10)
-  slots.clear_all()
+  slots.clear()
   expect slots.look(first, 0) is none and slots.is_free(0)
   expect slots.put(second, 1, 20) is none
   expect slots.look(first, 0) is none and slots.is_free(0) and slots.look(second, 1) == 20

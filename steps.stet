@@ -10,7 +10,7 @@ pub spec fn looks() -> Int { Slots.look.calls.size + Queue.has_key_at.calls.size
 pub spec fn writes() -> Int {
   Slots.put.calls.size
     + Slots.set_value.calls.size
-    + Slots.clear.calls.size
+    + Slots.remove.calls.size
     + Queue.push.calls.size
     + Queue.set_value.calls.size
     + Queue.replace_head.calls.size
@@ -23,7 +23,7 @@ pub spec fn has_done_nothing() -> Bool {
     and Queue.has_key_at never called
     and Slots.put never called
     and Slots.set_value never called
-    and Slots.clear never called
+    and Slots.remove never called
     and Queue.push never called
     and Queue.set_value never called
     and Queue.replace_head never called

@@ -127,10 +127,10 @@ fn slowest_of(rarity: Int, calls_by_ns: [Int]) -> Int {
 
 // The mean time of a sweep's calls, over at least ten million of them.
 fn time_sweeps<K: Hashed, V: Reading>(edit table: Table<K, V>) -> F64 {
-  sweep_count = 10_000_000.ceil_div(table.limits.max_sweep_calls())
+  rounds = 10_000_000.ceil_div(table.limits.max_sweep_calls())
   start = FineClock.nanos()
   var calls = 0, entries = 0, total: u64 = 0
-  for _ in 0..sweep_count {
+  for _ in 0..rounds {
     _ = table.start_sweep(0)
     loop {
       calls += 1
@@ -142,7 +142,7 @@ fn time_sweeps<K: Hashed, V: Reading>(edit table: Table<K, V>) -> F64 {
     }
   }
 
-  if entries != sweep_count * table.size or total == 0 { panic("a sweep went wrong") }
+  if entries != rounds * table.size or total == 0 { panic("a sweep went wrong") }
   F64(FineClock.nanos() - start) / F64(calls)
 }
 
