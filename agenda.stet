@@ -1,43 +1,43 @@
-// The cells that are still due for a visit. For a sweep, a cell is anywhere that an entry can be.
-// The slots keep an agenda too, whose cells are the blocks that have yet to be wiped.
+// Numbered jobs, and which of them are still due. A sweep's jobs are the locations that it has to
+// visit, and the slots' jobs are the blocks that have to be wiped.
 //
-// Every cell has a turn, and the turns are taken from the last to the first. So one number says
-// which cells are still due, and starting again only has to set that.
+// Every job has a turn, and the turns are taken from the last to the first. So one number says
+// which jobs are still due, and starting again only has to set that.
 
 // This isn't a Size, since the limits don't say that the slots and the queue together fit in one.
 pub type Index = Int where it >= 0
 
 pub type Agenda {
-  // The cell for each turn.
-  cells: List<Index>,
-  // The turn for each cell.
+  // The job for each turn.
+  jobs: List<Index>,
+  // The turn for each job.
   turns: List<Index>,
-  // The number of cells that are due.
+  // The number of jobs that are due.
   pub readonly left: Index,
-} where turns.size == cells.size and left <= cells.size
-  claim every turn, cell in @cells { cell < @turns.size and @turns[cell] == turn }
-  claim every cell, turn in @turns { turn < @cells.size and @cells[turn] == cell }
-  claim every method { @cell_count() == (old self).cell_count() }
+} where turns.size == jobs.size and left <= jobs.size
+  claim every turn, job in @jobs { job < @turns.size and @turns[job] == turn }
+  claim every job, turn in @turns { turn < @jobs.size and @jobs[turn] == job }
+  claim every method { @job_count() == (old self).job_count() }
 
-// No cell is due yet.
-pub fn Agenda.new(cell_count: Index) -> Agenda {
-  claim result.cell_count() == cell_count and result.left == 0
+// No job is due yet.
+pub fn Agenda.new(job_count: Index) -> Agenda {
+  claim result.job_count() == job_count and result.left == 0
 
   Agenda {
-    cells: List.filled_by(cell_count, turn => turn),
-    turns: List.filled_by(cell_count, cell => cell),
+    jobs: List.filled_by(job_count, turn => turn),
+    turns: List.filled_by(job_count, job => job),
     left: 0,
   }
 }
 
-pub fn Agenda.cell_count(self) -> Size { @cells.size }
+pub fn Agenda.job_count(self) -> Size { @jobs.size }
 
-pub fn Agenda.is_due(self, cell: Int) -> Bool { @turns.get(cell) is some(turn) and turn < @left }
+pub fn Agenda.is_due(self, job: Int) -> Bool { @turns.get(job) is some(turn) and turn < @left }
 
 pub fn Agenda.restart(edit self) {
-  claim @left == @cell_count() and every cell in 0..@cell_count() { @is_due(cell) }
+  claim @left == @job_count() and every job in 0..@job_count() { @is_due(job) }
 
-  @left = @cells.size
+  @left = @jobs.size
 }
 
 pub fn Agenda.finish(edit self) {
@@ -46,43 +46,41 @@ pub fn Agenda.finish(edit self) {
   @left = 0
 }
 
-// Takes one of the cells that are due, if there are any.
+// Takes one of the jobs that are due, if there are any.
 pub fn Agenda.next(edit self) -> Index? {
   claim (result is none) == (old @left == 0) and @left == max(old @left - 1, 0)
-  claim if result is some(cell) { cell < @cell_count() and (old self).is_due(cell) }
-  claim every cell: Int {
-    @is_due(cell) == ((old self).is_due(cell) and result != cell)
-  }
+  claim if result is some(job) { job < @job_count() and (old self).is_due(job) }
+  claim every job: Int { @is_due(job) == ((old self).is_due(job) and result != job) }
 
   if @left == 0 { return none }
   @left -= 1
-  @cells[@left]
+  @jobs[@left]
 }
 
-// Makes sure that a cell isn't due.
-pub fn Agenda.skip(edit self, cell: Index) {
-  require cell < @cell_count()
+// Makes sure that a job isn't due.
+pub fn Agenda.skip(edit self, job: Index) {
+  require job < @job_count()
   claim @left <= old @left
   claim every other: Int {
-    @is_due(other) == ((old self).is_due(other) and other != cell)
+    @is_due(other) == ((old self).is_due(other) and other != job)
   }
 
-  if @turns[cell] >= @left { return }
-  @swap(cell, @cells[@left - 1])
+  if @turns[job] >= @left { return }
+  @swap(job, @jobs[@left - 1])
   @left -= 1
 }
 
-// Gives each of two cells the other's turn.
+// Gives each of two jobs the other's turn.
 pub fn Agenda.swap(edit self, a: Index, b: Index) {
-  require a < @cell_count() and b < @cell_count()
+  require a < @job_count() and b < @job_count()
   claim @left == old @left
-  claim every cell: Int { @is_due(cell) == (old self).is_due(swapped(cell, a, b)) }
+  claim every job: Int { @is_due(job) == (old self).is_due(swapped(job, a, b)) }
 
-  @cells.swap(@turns[a], @turns[b])
+  @jobs.swap(@turns[a], @turns[b])
   @turns.swap(a, b)
 }
 
-// Where a cell's contents are, after two cells have changed places.
-pub spec fn swapped(cell: Int, a: Int, b: Int) -> Int {
-  if cell == a { b } else if cell == b { a } else { cell }
+// The number that has this one's place, after `a` and `b` have changed places.
+pub spec fn swapped(number: Int, a: Int, b: Int) -> Int {
+  if number == a { b } else if number == b { a } else { number }
 }

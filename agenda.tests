@@ -1,28 +1,28 @@
-const cell_count = 6
+const job_count = 6
 
-type Cell = Int where 0 <= it < cell_count
-type Call = restart | finish | next | skip(Cell) | swap(Cell, Cell)
+type Job = Int where 0 <= it < job_count
+type Call = restart | finish | next | skip(Job) | swap(Job, Job)
 
-test "an agenda agrees with a flag for each cell" (calls: List<Call>) {
-  var agenda = Agenda.new(cell_count), is_due = [false; cell_count]
+test "an agenda agrees with a flag for each job" (calls: List<Call>) {
+  var agenda = Agenda.new(job_count), is_due = [false; job_count]
   for call in calls {
     match call {
       :restart => {
         agenda.restart()
-        is_due = [true; cell_count]
+        is_due = [true; job_count]
       }
       :finish => {
         agenda.finish()
-        is_due = [false; cell_count]
+        is_due = [false; job_count]
       }
-      :next => if agenda.next() is some(cell) {
-        expect replace(edit is_due[cell], false)
+      :next => if agenda.next() is some(job) {
+        expect replace(edit is_due[job], false)
       } else {
         expect not is_due.has(true)
       }
-      :skip(cell) => {
-        agenda.skip(cell)
-        is_due[cell] = false
+      :skip(job) => {
+        agenda.skip(job)
+        is_due[job] = false
       }
       :swap(a, b) => {
         agenda.swap(a, b)

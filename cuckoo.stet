@@ -103,7 +103,7 @@ pub unique type Table<K: Hashed, V: Plain> {
   is_retry_due: Bool = false,
   // The chains that have been started ahead of that retry.
   retry_delay: Int = 0,
-} where sweeps.cell_count == queue.entries.capacity() + slots.count()
+} where sweeps.location_count == queue.entries.capacity() + slots.count()
   claim @slots.count() == @limits.slots and @queue.entries.capacity() == @limits.queue_capacity
   claim every method {
     @limits == old @limits
@@ -188,7 +188,7 @@ pub spec fn Table.is_best_arranged(self) -> Bool {
 pub spec fn Table.owes(self, sweep: Int, key: K) -> Bool {
   claim if result { @value_of(key) is not none }
 
-  cell_of(@slots, @queue, key) is some(cell) and @sweeps.is_due(sweep, cell)
+  location_of(@slots, @queue, key) is some(location) and @sweeps.is_due(sweep, location)
 }
 
 // The most calls that a sweep still needs, counting the one that says it's finished. It's for use
@@ -383,8 +383,8 @@ pub fn Table.continue_sweep(edit self, sweep: Int) -> SweepAnswer<K, V> fails No
   claim never frees
 
   if not @sweeps.has(sweep) { fail NoSuchSweep { sweep } }
-  cell = @sweeps.next(sweep) else return SweepAnswer { found: :finished, steps: 1 }
-  entry = @entry_in(cell) else return SweepAnswer { found: :nothing, steps: 1 }
+  location = @sweeps.next(sweep) else return SweepAnswer { found: :finished, steps: 1 }
+  entry = @entry_at(location) else return SweepAnswer { found: :nothing, steps: 1 }
   SweepAnswer { found: :entry(entry.key, entry.value), steps: 1 }
 }
 
@@ -424,15 +424,15 @@ fn Table.make_moves(edit self) -> Size {
 // Nothing below hashes a key. The prover can't tell what an unknown hash would call, so that's what
 // lets these functions make claims about their looks and writes.
 
-type Place = in_slot(Size) | in_queue(Size) | absent
-type Search<V: Plain> { place: Place, value: V?, steps: Int }
+type Outcome = in_slot(Size) | in_queue(Size) | absent
+type Search<V: Plain> { outcome: Outcome, value: V?, steps: Int }
 
 // Which slot has a key is too random to branch on. So this chooses one by a tag, and has only
 // branches that nearly always go the same way for a key that's there, or for one that isn't.
 inline fn Table.search(self, probe: Probe<K>) -> Search<V> {
   proved require probe == @slots.probe(probe.key)
   claim identical(result.value, @value_of(probe.key)) and 1 <= result.steps <= 2 + @queued()
-  claim match result.place {
+  claim match result.outcome {
     :in_slot(slot) =>
       (slot == probe.lower or slot == probe.upper) and @slots.look(probe, slot) is not none
     :in_queue(position) => position < @queued() and @queue.entries.at(position).key == probe.key
@@ -443,30 +443,30 @@ inline fn Table.search(self, probe: Probe<K>) -> Search<V> {
 
   slot = @slots.likely_slot(probe)
   if @slots.look(probe, slot) is some(value) {
-    return Search { place: :in_slot(slot), value, steps: 1 + Int(slot > probe.lower) }
+    return Search { outcome: :in_slot(slot), value, steps: 1 + Int(slot > probe.lower) }
   }
 
   // The lower slot's tag may have been another key's.
   if slot == probe.lower and @slots.look(probe, probe.upper) is some(value) {
-    return Search { place: :in_slot(probe.upper), value, steps: 2 }
+    return Search { outcome: :in_slot(probe.upper), value, steps: 2 }
   }
 
-  if @queued() == 0 { return Search { place: :absent, value: none, steps: 2 } }
+  if @queued() == 0 { return Search { outcome: :absent, value: none, steps: 2 } }
   @search_queue(probe.key)
 }
 
 // This is apart from `search` so that its loop isn't inlined.
 fn Table.search_queue(self, key: K) -> Search<V> {
   // An importer's `must not panic` needs these for the guards of the callers.
-  claim result.place is not :in_slot(_) and 2 <= result.steps <= 2 + @queued()
-  claim if result.place is :in_queue(position) { position < @queued() }
+  claim result.outcome is not :in_slot(_) and 2 <= result.steps <= 2 + @queued()
+  claim if result.outcome is :in_queue(position) { position < @queued() }
 
   if @queue.find(key) is some(position) {
     value = @queue.entries.at(position).value
-    return Search { place: :in_queue(position), value, steps: 2 + position + 1 }
+    return Search { outcome: :in_queue(position), value, steps: 2 + position + 1 }
   }
 
-  Search { place: :absent, value: none, steps: 2 + @queued() }
+  Search { outcome: :absent, value: none, steps: 2 + @queued() }
 }
 
 // An insertion, up to its moves.
@@ -497,7 +497,7 @@ inline fn Table.store(edit self, probe: Probe<K>, value: V) -> Answer<V> fails Q
   claim if fails QueueFull { steps } { 1 <= steps <= 2 + @queued() and has_taken<K, V>(steps) }
 
   search = @search(probe)
-  match search.place {
+  match search.outcome {
     :in_slot(slot) => @slots.set_value(probe, slot, value)
     :in_queue(position) => @queue.set_value(position, value)
     :absent => {
@@ -526,7 +526,7 @@ inline fn Table.erase(edit self, probe: Probe<K>) -> Answer<V> {
   claim has_taken<K, V>(result.steps)
 
   search = @search(probe)
-  match search.place {
+  match search.outcome {
     :in_slot(slot) => {
       prove @outline().seat_of(probe.key) == slot
       @slots.remove(probe, slot)
@@ -558,11 +558,11 @@ inline fn Table.add(edit self, probe: Probe<K>, value: V) {
 
   slot = if @slots.is_free(probe.lower) { probe.lower } else { probe.upper }
   if @slots.is_free(slot) {
-    @sweeps.skip(@cell_for(slot))
+    @sweeps.skip(@slot_location(slot))
     _ = @slots.put(probe, slot, value)
     proof filling_keeps_parking(old @slots, @queue, @slots, probe, slot)
   } else {
-    @sweeps.skip(@queue.entries.cell_for(@queued()))
+    @sweeps.skip(@queued_location(@queued()))
     @queue.push(Entry { key: probe.key, value })
   }
 
@@ -619,7 +619,7 @@ inline fn Table.move_head(edit self, probe: Probe<K>) {
     or @queued() - @parked() < (old self).queued() - (old self).parked()
 
   slot = probe.slot(@queue.next_half())
-  @sweeps.swap(@queue.entries.cell_for(@queue.parked), @cell_for(slot))
+  @sweeps.swap(@queued_location(@queue.parked), @slot_location(slot))
 
   spec walk = walk_of(@slots, @queue)
   prove slot == walk.to() and identical(walk.head, probe)
@@ -647,23 +647,29 @@ inline fn dequeue<K: Hashed, V: Plain>(
   edit sweeps: Sweeps,
   position: Size,
 ) {
-  require position < queue.entries.size and queue.entries.capacity() <= sweeps.cell_count
+  require position < queue.entries.size and queue.entries.capacity() <= sweeps.location_count
 
   sweeps.swap(queue.entries.cell_for(position), queue.entries.cell_for(queue.filler_for(position)))
   queue.remove(position)
 }
 
-// The number that sweeps know a slot by. The queue's cells come first.
-inline fn Table.cell_for(self, slot: Size) -> Int { @queue.entries.capacity() + slot }
+// The queue's cells are the first locations, so a cell's location is its own number.
+inline fn Table.queued_location(self, position: Size) -> Size {
+  require position <= @queue.entries.capacity()
 
-inline fn Table.entry_in(self, cell: Int) -> Entry<K, V>? {
-  require 0 <= cell < @sweeps.cell_count
+  @queue.entries.cell_for(position)
+}
+
+inline fn Table.slot_location(self, slot: Size) -> Int { @queue.entries.capacity() + slot }
+
+inline fn Table.entry_at(self, location: Int) -> Entry<K, V>? {
+  require 0 <= location < @sweeps.location_count
   claim every key: K {
-    (cell_of(@slots, @queue, key) == cell) == (result?.key == key)
+    (location_of(@slots, @queue, key) == location) == (result?.key == key)
   }
 
   claim if result is some(entry) { identical(@value_of(entry.key), some(entry.value)) }
 
-  if cell < @queue.entries.capacity() { return @queue.entries.in_cell(cell) }
-  @slots.occupant(cell - @queue.entries.capacity())
+  if location < @queue.entries.capacity() { return @queue.entries.in_cell(location) }
+  @slots.occupant(location - @queue.entries.capacity())
 }

@@ -97,7 +97,7 @@ pub fn settle_within_limit(edit table: Table<AnyKey, u64>) -> Bool {
   false
 }
 
-// A sweep's call looks in one cell at most, writes to none, and hashes nothing.
+// A sweep's call looks in one location at most, writes to none, and hashes nothing.
 pub fn continue_sweep_steps(edit table: Table<AnyKey, u64>, sweep: Int) -> Int {
   claim if succeeds {
     Slots.occupant.calls.size + Ring.in_cell.calls.size <= result

@@ -1,4 +1,5 @@
-// A ring buffer whose memory is all reserved when it's made. Positions count from its front.
+// A ring buffer whose memory is all reserved when it's made. A *cell* is a place in the buffer,
+// and a *position* counts from the ring's front.
 
 import ./pages
 

@@ -53,27 +53,27 @@ fn scale(hash: u64, size: Size) -> Size {
 }
 
 // This is smaller than an optional Entry, since its case can go in the padding beside the key.
-type Cell<K: Hashed, V: Plain> = unused | used(K, V)
+type Contents<K: Hashed, V: Plain> = unused | used(K, V)
 
 pub type Slots<K: Hashed, V: Plain> {
-  // A cell keeps its last entry after a removal. Only `is_free` says whether a slot is empty.
-  cells: List<Cell<K, V>>,
-  // A few bits of each occupant's hash. These stay in the cache when the cells don't, and let a
+  // A slot keeps its last entry after a removal. Only `is_free` says whether a slot is empty.
+  contents: List<Contents<K, V>>,
+  // A few bits of each occupant's hash. These stay in the cache when the contents don't, and let a
   // search choose a slot without a branch.
   tags: List<u8>,
   // Unlike a generation number on each block, this can't wrap, however often they're emptied.
   stale_blocks: Agenda,
   pub readonly layout: Layout,
 }
-  where cells.size == layout.lower_count + layout.upper_count
-    and tags.size == cells.size
-    and stale_blocks.cell_count() == tags.size.ceil_div(block_size)
-  claim @layout.lower_count == @cells.size / 2
+  where contents.size == layout.lower_count + layout.upper_count
+    and tags.size == contents.size
+    and stale_blocks.job_count() == tags.size.ceil_div(block_size)
+  claim @layout.lower_count == @contents.size / 2
 
   // A slot that has a tag has an entry, with that tag, in one of its own two slots.
   claim every slot, tag in @tags {
     tag == empty_tag
-      or (@cells.get(slot) is some(:used(key, _)) and @layout.probe(key).admits(slot, tag))
+      or (@contents.get(slot) is some(:used(key, _)) and @layout.probe(key).admits(slot, tag))
   }
 
   // No key is in both of its slots.
@@ -86,10 +86,10 @@ pub fn Slots.new(count: SlotCount, seed: u64) -> Slots<K, V> {
   claim result.count() == count and result.filled() == 0 and result.layout.seed == seed
   claim every key: K { result.get(key) is none }
 
-  cells = pages.filled(count, Cell<K, V>.unused)
+  contents = pages.filled(count, Contents<K, V>.unused)
   layout = Layout { lower_count: count / 2, upper_count: count - count / 2, seed }
   stale_blocks = Agenda.new(count.ceil_div(block_size))
-  Slots { cells, tags: List.filled(count, empty_tag), stale_blocks, layout }
+  Slots { contents, tags: List.filled(count, empty_tag), stale_blocks, layout }
 }
 
 pub fn Slots.count(self) -> Int { @tags.size }
@@ -133,7 +133,7 @@ pub spec fn Slots.seats(self) -> List<Probe<K>?> {
 
 spec fn Slots.seat(self, slot: Int) -> Probe<K>? {
   if @tags.get(slot) == empty_tag or @is_stale(slot) { return none }
-  if @cells.get(slot) is some(:used(key, _)) { @probe(key) } else { none }
+  if @contents.get(slot) is some(:used(key, _)) { @probe(key) } else { none }
 }
 
 // Whether the probe was made for these slots, and the slot is one of its two.
@@ -145,10 +145,10 @@ spec fn Slots.matches(self, probe: Probe<K>, slot: Size) -> Bool {
 pub inline fn Slots.likely_slot(self, probe: Probe<K>) -> Size {
   require probe.lower < @tags.size
 
-  // In a large table, a call then waits for memory once, and not for each tag and cell in turn.
+  // In a large table, a call then waits for memory once, and not for each tag and entry in turn.
   @tags.prefetch(probe.upper)
-  @cells.prefetch(probe.lower)
-  @cells.prefetch(probe.upper)
+  @contents.prefetch(probe.lower)
+  @contents.prefetch(probe.upper)
   if @tags[probe.lower] == probe.tag { probe.lower } else { probe.upper }
 }
 
@@ -169,7 +169,7 @@ pub inline fn Slots.look(self, probe: Probe<K>, slot: Size) -> V? {
   require slot < @tags.size
 
   if @tags[slot] != probe.tag { return none }
-  if @cells[slot] is :used(key, value) and key == probe.key and not @is_stale(slot) {
+  if @contents[slot] is :used(key, value) and key == probe.key and not @is_stale(slot) {
     value
   } else {
     none
@@ -205,12 +205,12 @@ pub inline fn Slots.put(edit self, probe: Probe<K>, slot: Size, value: V) -> Ent
     (old self).seats()[slot] is none
   }
 
-  // A move would otherwise wait for the tag before it asked for the cell.
-  @cells.prefetch(slot)
+  // A move would otherwise wait for the tag before it asked for the entry.
+  @contents.prefetch(slot)
   if @is_stale(slot) { @wipe_block_of(slot) }
   displaced = @occupant(slot)
   @tags[slot] = probe.tag
-  @cells[slot] = :used(probe.key, value)
+  @contents[slot] = :used(probe.key, value)
   displaced
 }
 
@@ -219,7 +219,7 @@ fn Slots.wipe_block_of(edit self, slot: Size) {
   require slot < @tags.size
   proved require @is_stale(slot)
   claim not @is_stale(slot)
-  claim identical(@cells, old @cells) and identical(@seats(), (old self).seats())
+  claim identical(@contents, old @contents) and identical(@seats(), (old self).seats())
   claim every key: K {
     identical(@get(key), (old self).get(key)) and @slot_of(key) == (old self).slot_of(key)
   }
@@ -239,7 +239,7 @@ pub inline fn Slots.occupant(self, slot: Size) -> Entry<K, V>? {
   require slot < @tags.size
 
   if @is_free(slot) { return none }
-  if @cells[slot] is :used(key, value) { Entry { key, value } } else { none }
+  if @contents[slot] is :used(key, value) { Entry { key, value } } else { none }
 }
 
 pub inline fn Slots.set_value(edit self, probe: Probe<K>, slot: Size, value: V) {
@@ -251,7 +251,7 @@ pub inline fn Slots.set_value(edit self, probe: Probe<K>, slot: Size, value: V) 
     other == probe.key or identical(@get(other), (old self).get(other))
   }
 
-  @cells[slot] = :used(probe.key, value)
+  @contents[slot] = :used(probe.key, value)
 }
 
 pub inline fn Slots.remove(edit self, probe: Probe<K>, slot: Size) {

@@ -1,8 +1,8 @@
-// Shows that the sweeps follow the entries when those change cells.
+// Shows that the sweeps follow the entries when those change locations.
 
 part of cuckoo
 
-spec fn cell_of<K: Hashed, V: Plain>(slots: Slots<K, V>, queue: Queue<K, V>, key: K) -> Int? {
+spec fn location_of<K: Hashed, V: Plain>(slots: Slots<K, V>, queue: Queue<K, V>, key: K) -> Int? {
   if slots.slot_of(key) is some(slot) {
     queue.entries.capacity() + slot
   } else {
@@ -18,9 +18,9 @@ spec fn has_followed<K: Hashed, V: Plain>(
   sweeps: Sweeps,
 ) -> Bool {
   every key: K {
-    if cell_of(slots, queue, key) is some(cell) {
-      cell_of(before.slots, before.queue, key) is some(old_cell) and every sweep: Int {
-        sweeps.is_due(sweep, cell) == before.sweeps.is_due(sweep, old_cell)
+    if location_of(slots, queue, key) is some(location) {
+      location_of(before.slots, before.queue, key) is some(old_location) and every sweep: Int {
+        sweeps.is_due(sweep, location) == before.sweeps.is_due(sweep, old_location)
       }
     }
   }

@@ -47,10 +47,10 @@ fn overlong(n: Int) -> Table<Pinned, Int> {
 fn start_sweeps(edit table: Table<Pinned, Int>) {
   for sweep in 0..table.sweep_count() { _ = table.start_sweep(sweep) }
 }
-fn sweep_to(edit table: Table<Pinned, Int>, cell: Int) {
+fn sweep_to(edit table: Table<Pinned, Int>, location: Int) {
   start_sweeps(edit table)
   var ahead = copy table.sweeps
-  while ahead.next(0) is some(next) and next != cell { _ = table.continue_sweep(0) }
+  while ahead.next(0) is some(next) and next != location { _ = table.continue_sweep(0) }
 }
 fn enqueue(edit table: Table<Pinned, Int>, key: Pinned) {
   _ = table.store(table.slots.probe(key), 0)
@@ -114,14 +114,14 @@ SWEEP_CASES = {
 }
 SWEEP_CASES["start a sweep"] = (BUSY, "t.start_sweep(0)", "...")
 SWEEP_CASES["continue a finished sweep"] = (BUSY, SWEEP, "...")
-for place, cell in {
-    "a full slot": "t.cell_for(t.slots.probe(pinned(110, 110)).lower)",
-    "an empty slot": "t.cell_for(t.slots.probe(pinned(120, 120)).lower)",
-    "a queued entry": "t.queue.entries.cell_for(n)",
-    "an empty cell of the queue": "t.queue.entries.cell_for(t.queued())",
+for name, location in {
+    "a full slot": "t.slot_location(t.slots.probe(pinned(110, 110)).lower)",
+    "an empty slot": "t.slot_location(t.slots.probe(pinned(120, 120)).lower)",
+    "a queued entry": "t.queued_location(n)",
+    "an empty cell of the queue": "t.queued_location(t.queued())",
 }.items():
-    setup = f"{BUSY}; cell = {cell}; sweep_to(edit t, cell)"
-    SWEEP_CASES[f"sweep {place}"] = (setup, SWEEP, "...")
+    setup = f"{BUSY}; location = {location}; sweep_to(edit t, location)"
+    SWEEP_CASES[f"sweep {name}"] = (setup, SWEEP, "...")
 
 
 def run_cases(cases, sweep_count):

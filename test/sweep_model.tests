@@ -128,11 +128,11 @@ fn Shape.limits(self) -> Limits {
 // There are more keys than fit, and about half of the sweeps are started again before they finish.
 fn crowded_calls(shape: Shape, seed: u64) -> List<Call> {
   var rng = random.new(seed)
-  cells = shape.slots + shape.queue_capacity
+  locations = shape.slots + shape.queue_capacity
   List.filled_by(500, _ => {
-    if rng.below(2) == 0 { return draw_table_call(edit rng, 2 * cells) }
+    if rng.below(2) == 0 { return draw_table_call(edit rng, 2 * locations) }
     number = rng.below(2)
-    if rng.below(cells + 2) == 0 { :start_sweep(number) } else { :continue_sweep(number) }
+    if rng.below(locations + 2) == 0 { :start_sweep(number) } else { :continue_sweep(number) }
   })
 }
 
