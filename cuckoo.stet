@@ -16,6 +16,7 @@ pub module
 
 must not panic
 
+part table/terms
 part proofs/progress, proofs/sweeping
 
 import ./hashing { Hashed }
@@ -79,10 +80,6 @@ pub type Found<K: Hashed, V: Plain> = entry(K, V) | nothing | finished
 
 // What one call of a sweep found, and the steps that it took.
 pub data SweepAnswer<K: Hashed, V: Plain> { found: Found<K, V>, steps: Int }
-
-pub spec fn SweepAnswer.hands_over(self, key: K) -> Bool {
-  @found is :entry(found, _) and found == key
-}
 
 // The table wasn't made with a sweep of this number.
 pub data NoSuchSweep { sweep: Int }
@@ -159,73 +156,6 @@ pub fn Table.parked(self) -> Size { @queue.parked }
 
 // The number of sweeps that were asked for at startup.
 pub fn Table.sweep_count(self) -> Size { @sweeps.count() }
-
-// The seed that the table was made with, for use in claims.
-pub spec fn Table.seed(self) -> u64 { @slots.layout.seed }
-
-// The value that `get` finds, for use in claims.
-pub spec fn Table.value_of(self, key: K) -> V? { @slots.get(key) else @queue.get(key) }
-
-// The most moves that can be made before there's nothing left to do, if no key is added or removed
-// meanwhile. It's for use in claims.
-pub spec fn Table.moves_left(self) -> Int {
-  claim 0 <= result <= @queue.chain().moves + 2 * @queued() * (12 * @limits.slots + 32)
-
-  moves_needed(@slots, @queue, @is_retry_due)
-}
-
-// Whether no arrangement of the table's keys would give more of them a slot. It's for use in
-// claims.
-pub spec fn Table.is_best_arranged(self) -> Bool {
-  opaque
-
-  every plan: List<Placement<K>> {
-    if @could_follow(plan) { plan.size <= @size - @queued() }
-  }
-}
-
-// Whether a sweep has yet to hand over this key. It's for use in claims.
-pub spec fn Table.owes(self, sweep: Int, key: K) -> Bool {
-  claim if result { @value_of(key) is not none }
-
-  location_of(@slots, @queue, key) is some(location) and @sweeps.is_due(sweep, location)
-}
-
-// The most calls that a sweep still needs, counting the one that says it's finished. It's for use
-// in claims.
-pub spec fn Table.calls_to_finish(self, sweep: Int) -> Int {
-  claim 1 <= result <= @limits.slots + @limits.queue_capacity + 1
-
-  @sweeps.left(sweep) + 1
-}
-
-// Whether each sweep owes the keys that it did, less any that have gone, and is no further from its
-// finish. It's for use in claims.
-pub spec fn Table.carries_sweeps_from(self, before: Table<K, V>) -> Bool {
-  every sweep: Int {
-    @calls_to_finish(sweep) <= before.calls_to_finish(sweep) and every key: K {
-      @owes(sweep, key) == (before.owes(sweep, key) and @value_of(key) is not none)
-    }
-  }
-}
-
-// Whether nothing but this one sweep has changed. It's for use in claims.
-pub spec fn Table.differs_only_in(self, sweep: Int, before: Table<K, V>) -> Bool {
-  identical(self, Table { ..before, sweeps: @sweeps })
-    and @sweeps.differs_only_in(sweep, before.sweeps)
-}
-
-// All that decides which keys the table will accept. It's for use in claims.
-internal spec fn Table.outline(self) -> Outline<K> {
-  Outline {
-    limits: @limits,
-    layout: @slots.layout,
-    seats: @slots.seats(),
-    line: @queue.line(),
-    is_retry_due: @is_retry_due,
-    retry_delay: @retry_delay,
-  }
-}
 
 // Finds a key's value, wherever its entry is. It makes no moves.
 pub inline fn Table.get(self, key: K) -> Answer<V> {
