@@ -11,12 +11,14 @@
 // A step is a look at one slot or queued entry, the storing or removal of the caller's entry, one
 // move, a call of a sweep, or emptying the table. None of those has a loop, except over the table's
 // sweeps, or the tags of one block of slots.
+//
+// This file has the calls. Their workings, and the terms that their claims use, are in table/.
 
 pub module
 
 must not panic
 
-part table/terms
+part table/search, table/changes, table/moves, table/locations, table/terms
 part proofs/progress, proofs/sweeping
 
 import ./hashing { Hashed }
@@ -55,13 +57,6 @@ pub fn Limits.max_sweep_calls(self) -> Int { @slots + @queue_capacity + 1 }
 pub fn Limits.max_advance_calls(self) -> i128 {
   i128(1 + 2 * @queue_capacity) * i128(@max_chain_moves()) + 1
 }
-
-// A chain ends by itself within this many moves, unless keys are added or removed meanwhile.
-internal fn Limits.max_chain_moves(self) -> Int { 12 * @slots + 32 }
-
-// The most chains that are started ahead of a retry. It has to give every queued entry a turn, and
-// a busy table refuses more keys if it's only that, since most retries are in vain.
-internal fn Limits.max_retry_delay(self) -> Int { @queue_capacity + @slots }
 
 // The value that the key had when the call began, if any, and the steps that the call took.
 pub data Answer<V: Plain> { value: V?, steps: Int }
@@ -171,7 +166,8 @@ pub inline fn Table.get(self, key: K) -> Answer<V> {
 
 // Stores a value, in place of the key's old one if it has one, and then advances. A new key is
 // refused if the queue is full. A refusal makes no moves, so call `advance` before trying again.
-// If that returns 0, the queue is full of parked entries, and only a removal can make room.
+// If that returns 0, the queue is full of parked entries, and only `remove` or `clear` can make
+// room.
 pub inline fn Table.insert(edit self, key: K, value: V) -> Answer<V> fails QueueFull {
   spec previous = (old self).value_of(key)
 
@@ -316,290 +312,4 @@ pub fn Table.continue_sweep(edit self, sweep: Int) -> SweepAnswer<K, V> fails No
   location = @sweeps.next(sweep) else return SweepAnswer { found: :finished, steps: 1 }
   entry = @entry_at(location) else return SweepAnswer { found: :nothing, steps: 1 }
   SweepAnswer { found: :entry(entry.key, entry.value), steps: 1 }
-}
-
-// This is apart from `advance` so that only the test for an empty queue has to be inlined.
-fn Table.make_moves(edit self) -> Size {
-  claim every key: K { identical(@value_of(key), (old self).value_of(key)) }
-  claim @size == old @size and @queued() <= (old self).queued()
-  claim if result < @limits.moves_per_call { @parked() == @queued() and not @is_retry_due }
-  claim @carries_sweeps_from(old self)
-  claim @moves_left() + result <= (old self).moves_left()
-  claim identical(@outline(), (old self).outline().after_moves(@limits.moves_per_call))
-  claim result <= @limits.moves_per_call
-
-  var moves: Size = 0
-  while moves < @limits.moves_per_call {
-    // Each move brings the end nearer.
-    invariant @moves_left() + moves <= (old self).moves_left()
-
-    // The sweeps follow each move.
-    invariant @carries_sweeps_from(old self)
-
-    // The moves that are left lead to the same outline as all of them would have.
-    invariant identical(
-      @outline().after_moves(@limits.moves_per_call - moves),
-      (old self).outline().after_moves(@limits.moves_per_call),
-    )
-
-    @choose_head()
-    if not @queue.has_head() { break }
-    @move_head(@slots.probe(@queue.head().key))
-    moves += 1
-  }
-
-  moves
-}
-
-// Nothing below hashes a key. The prover can't tell what an unknown hash would call, so that's what
-// lets these functions make claims about their looks and writes.
-
-type Outcome = in_slot(Size) | in_queue(Size) | absent
-type Search<V: Plain> { outcome: Outcome, value: V?, steps: Int }
-
-// Which slot has a key is too random to branch on. So this chooses one by a tag, and has only
-// branches that nearly always go the same way for a key that's there, or for one that isn't.
-inline fn Table.search(self, probe: Probe<K>) -> Search<V> {
-  proved require probe == @slots.probe(probe.key)
-  claim identical(result.value, @value_of(probe.key)) and 1 <= result.steps <= 2 + @queued()
-  claim match result.outcome {
-    :in_slot(slot) =>
-      (slot == probe.lower or slot == probe.upper) and @slots.look(probe, slot) is not none
-    :in_queue(position) => position < @queued() and @queue.entries.at(position).key == probe.key
-    :absent => result.value is none
-  }
-
-  claim has_taken<K, V>(result.steps)
-
-  slot = @slots.likely_slot(probe)
-  if @slots.look(probe, slot) is some(value) {
-    return Search { outcome: :in_slot(slot), value, steps: 1 + Int(slot > probe.lower) }
-  }
-
-  // The lower slot's tag may have been another key's.
-  if slot == probe.lower and @slots.look(probe, probe.upper) is some(value) {
-    return Search { outcome: :in_slot(probe.upper), value, steps: 2 }
-  }
-
-  if @queued() == 0 { return Search { outcome: :absent, value: none, steps: 2 } }
-  @search_queue(probe.key)
-}
-
-// This is apart from `search` so that its loop isn't inlined.
-fn Table.search_queue(self, key: K) -> Search<V> {
-  // An importer's `must not panic` needs these for the guards of the callers.
-  claim result.outcome is not :in_slot(_) and 2 <= result.steps <= 2 + @queued()
-  claim if result.outcome is :in_queue(position) { position < @queued() }
-
-  if @queue.find(key) is some(position) {
-    value = @queue.entries.at(position).value
-    return Search { outcome: :in_queue(position), value, steps: 2 + position + 1 }
-  }
-
-  Search { outcome: :absent, value: none, steps: 2 + @queued() }
-}
-
-// An insertion, up to its moves.
-inline fn Table.store(edit self, probe: Probe<K>, value: V) -> Answer<V> fails QueueFull {
-  proved require probe == @slots.probe(probe.key)
-  spec previous = (old self).value_of(probe.key)
-
-  claim fails == (previous is none and not (old self).has_room())
-  claim if fails { identical(self, old self) }
-  claim if succeeds {
-    identical(@value_of(probe.key), some(value)) and identical(result.value, previous)
-  }
-
-  claim if succeeds { @size == old @size + Int(previous is none) }
-  claim every other: K {
-    other == probe.key or identical(@value_of(other), (old self).value_of(other))
-  }
-
-  claim @carries_sweeps_from(old self)
-  claim if succeeds {
-    identical(@outline(), (old self).outline().with_stored(probe.key, previous is none))
-  }
-
-  claim if previous is not none { @moves_left() == (old self).moves_left() }
-  claim @queue.chain().moves == (old @queue).chain().moves
-  claim if succeeds { 1 <= result.steps <= 3 + @limits.queue_capacity }
-  claim if succeeds { has_taken<K, V>(result.steps) }
-  claim if fails QueueFull { steps } { 1 <= steps <= 2 + @queued() and has_taken<K, V>(steps) }
-
-  search = @search(probe)
-  match search.outcome {
-    :in_slot(slot) => @slots.set_value(probe, slot, value)
-    :in_queue(position) => @queue.set_value(position, value)
-    :absent => {
-      if not @has_room() { fail QueueFull { steps: search.steps } }
-      @add(probe, value)
-    }
-  }
-
-  Answer { value: search.value, steps: search.steps + 1 }
-}
-
-// A removal, up to its moves.
-inline fn Table.erase(edit self, probe: Probe<K>) -> Answer<V> {
-  proved require probe == @slots.probe(probe.key)
-  claim @value_of(probe.key) is none and identical(result.value, (old self).value_of(probe.key))
-  claim @size == old @size - Int(result.value is not none)
-  claim every other: K {
-    other == probe.key or identical(@value_of(other), (old self).value_of(other))
-  }
-
-  claim @carries_sweeps_from(old self)
-  claim identical(@outline(), (old self).outline().with_erased(probe.key))
-  claim if result.value is none { identical(self, old self) }
-  claim @queue.chain().moves == (old @queue).chain().moves or (old @queue).is_head(probe.key)
-  claim 1 <= result.steps <= 3 + @limits.queue_capacity
-  claim has_taken<K, V>(result.steps)
-
-  search = @search(probe)
-  match search.outcome {
-    :in_slot(slot) => {
-      prove @outline().seat_of(probe.key) == slot
-      @slots.remove(probe, slot)
-    }
-    :in_queue(position) => {
-      prove @outline().seat_of(probe.key) is none and @queue.line().keys.find(probe.key) == position
-      dequeue(edit @queue, edit @sweeps, position)
-    }
-    :absent => return Answer { value: none, steps: search.steps }
-  }
-
-  // Even a queued key's removal can make room, since the chain that displaced it may have left
-  // behind a key that could move out again.
-  @is_retry_due = true
-  @size = @size -% 1
-  Answer { value: search.value, steps: search.steps + 1 }
-}
-
-inline fn Table.add(edit self, probe: Probe<K>, value: V) {
-  require @has_room()
-  proved require probe == @slots.probe(probe.key) and @value_of(probe.key) is none
-  claim writes() == 1
-  claim identical(@outline(), (old self).outline().with_added(probe.key))
-  claim @carries_sweeps_from(old self)
-  claim identical(@value_of(probe.key), some(value)) and @size == old @size + 1
-  claim every other: K {
-    other == probe.key or identical(@value_of(other), (old self).value_of(other))
-  }
-
-  slot = if @slots.is_free(probe.lower) { probe.lower } else { probe.upper }
-  if @slots.is_free(slot) {
-    @sweeps.skip(@slot_location(slot))
-    _ = @slots.put(probe, slot, value)
-    proof filling_keeps_parking(old @slots, @queue, @slots, probe, slot)
-  } else {
-    @sweeps.skip(@queued_location(@queued()))
-    @queue.push(Entry { key: probe.key, value })
-  }
-
-  @size = @size +% 1
-}
-
-// Decides which entry moves next, if any.
-inline fn Table.choose_head(edit self) {
-  claim every key: K { identical(@value_of(key), (old self).value_of(key)) }
-  claim @size == old @size and @queued() == (old self).queued()
-  claim @queue.chain().moves < @limits.max_chain_moves()
-  claim if (old @queue).chain().moves < @limits.max_chain_moves() {
-    @queue.chain().moves == (old @queue).chain().moves
-  }
-
-  claim @queue.has_head() or not @is_retry_due
-  claim identical(@outline(), (old self).outline().with_head_chosen())
-  claim @carries_sweeps_from(old self)
-  claim @moves_left() <= (old self).moves_left()
-
-  // Keys that keep being replaced can lead a chain on for ever without its repeating a move. That
-  // doesn't show that there's no room for its entry, so it's owed another try.
-  if @queue.has_head() and @queue.chain().moves >= @limits.max_chain_moves() {
-    @queue.park_head()
-    @is_retry_due = true
-  }
-
-  if not @is_retry_due or @queue.chain().moves > 0 { return }
-
-  // A retry waits for the other entries, so that steady removals can't starve them. It doesn't wait
-  // for ever, so that steady insertions can't starve the parked ones.
-  if @queue.has_head() and @retry_delay < @limits.max_retry_delay() {
-    @retry_delay += 1
-  } else {
-    @queue.unpark()
-    (@is_retry_due, @retry_delay) = (false, 0)
-  }
-}
-
-// The displaced entry takes the head's place in the queue, so a move never needs more room.
-inline fn Table.move_head(edit self, probe: Probe<K>) {
-  require @queue.has_head()
-  proved require @queue.chain().moves < @limits.max_chain_moves()
-  proved require probe == @slots.probe(@queue.head().key)
-  claim Slots.put.calls.size == 1 and writes() == 2
-  claim every key: K { identical(@value_of(key), (old self).value_of(key)) }
-  claim @queued() <= (old self).queued()
-  claim @moves_left() < (old self).moves_left()
-  claim identical(@outline(), (old self).outline().with_head_moved())
-  claim @carries_sweeps_from(old self)
-
-  // The move is counted, unless it ends the chain.
-  claim @queue.chain().moves == (old @queue).chain().moves + 1
-    or @queued() - @parked() < (old self).queued() - (old self).parked()
-
-  slot = probe.slot(@queue.next_half())
-  @sweeps.swap(@queued_location(@queue.parked), @slot_location(slot))
-
-  spec walk = walk_of(@slots, @queue)
-  prove slot == walk.to() and identical(walk.head, probe)
-  match @slots.put(probe, slot, @queue.head().value) {
-    some(displaced) => {
-      prove not walk.finds_room() and identical(walk.moved().head, @slots.probe(displaced.key))
-      @queue.replace_head(displaced)
-      prove walk.parks() == (@queue.parked > old @queue.parked)
-      prove has_followed(old self, @slots, @queue, @sweeps)
-    }
-    none => {
-      prove walk.finds_room()
-      prove has_followed(old self, @slots, @queue, @sweeps)
-      dequeue(edit @queue, edit @sweeps, @queue.parked)
-      prove has_followed(old self, @slots, @queue, @sweeps)
-    }
-  }
-
-  proof move_makes_progress(old @slots, old @queue, @slots, @queue)
-}
-
-// Removing a queued entry moves another into its cell, and the sweeps have to follow that one.
-inline fn dequeue<K: Hashed, V: Plain>(
-  edit queue: Queue<K, V>,
-  edit sweeps: Sweeps,
-  position: Size,
-) {
-  require position < queue.entries.size and queue.entries.capacity() <= sweeps.location_count
-
-  sweeps.swap(queue.entries.cell_for(position), queue.entries.cell_for(queue.filler_for(position)))
-  queue.remove(position)
-}
-
-// The queue's cells are the first locations, so a cell's location is its own number.
-inline fn Table.queued_location(self, position: Size) -> Size {
-  require position <= @queue.entries.capacity()
-
-  @queue.entries.cell_for(position)
-}
-
-inline fn Table.slot_location(self, slot: Size) -> Int { @queue.entries.capacity() + slot }
-
-inline fn Table.entry_at(self, location: Int) -> Entry<K, V>? {
-  require 0 <= location < @sweeps.location_count
-  claim every key: K {
-    (location_of(@slots, @queue, key) == location) == (result?.key == key)
-  }
-
-  claim if result is some(entry) { identical(@value_of(entry.key), some(entry.value)) }
-
-  if location < @queue.entries.capacity() { return @queue.entries.in_cell(location) }
-  @slots.occupant(location - @queue.entries.capacity())
 }
