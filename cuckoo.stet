@@ -30,6 +30,7 @@ import ./proofs/jams {
 import ./proofs/outline { Outline }
 import ./proofs/walk { Walk }
 import ./queue { Queue }
+import ./retry { Retry }
 import ./slots { Entry, Probe, Slots }
 import ./steps { has_taken, writes }
 import ./sweeps { Sweeps }
@@ -91,10 +92,7 @@ pub unique type Table<K: Hashed, V: Plain> {
   slots: Slots<K, V>,
   queue: Queue<K, V>,
   sweeps: Sweeps,
-  // Whether a key has been removed, or a chain cut short, since the parked entries last had a try.
-  is_retry_due: Bool = false,
-  // The chains that have been started ahead of that retry.
-  retry_delay: Int = 0,
+  retry: Retry,
 } where sweeps.location_count == queue.entries.capacity() + slots.count()
   claim @slots.count() == @limits.slots and @queue.entries.capacity() == @limits.queue_capacity
   claim every method {
@@ -114,7 +112,7 @@ pub unique type Table<K: Hashed, V: Plain> {
   claim @queue.chain().moves <= longest_chain(@slots.count())
 
   // No entry stays parked when there may be room for it.
-  claim @is_retry_due or is_rightly_parked(@slots, @queue)
+  claim @retry.is_due or is_rightly_parked(@slots, @queue)
 
 // Reserves all the memory that the table will ever use. This is the one call with no ceiling, so
 // make it at startup. The seed chooses the keys' slots, and the same seed repeats a run exactly.
@@ -132,6 +130,7 @@ pub fn Table.new(limits: Limits, seed: u64 = 0, sweeps: Size = 0) -> Table<K, V>
     slots: Slots.new(limits.slots, seed),
     queue: Queue.new(limits.queue_capacity),
     sweeps: Sweeps.new(sweeps, limits.queue_capacity + limits.slots),
+    retry: Retry.new(),
   }
 }
 
@@ -233,7 +232,7 @@ pub fn Table.clear(edit self) -> Cleared {
   @slots.clear()
   @queue.clear()
   @sweeps.finish_all()
-  (@is_retry_due, @retry_delay) = (false, 0)
+  @retry.reset()
   Cleared { dropped: replace(edit @size, 0), steps: 1 }
 }
 
@@ -242,7 +241,7 @@ pub fn Table.clear(edit self) -> Cleared {
 pub inline fn Table.advance(edit self) -> Int {
   claim every key: K { identical(@value_of(key), (old self).value_of(key)) }
   claim @size == old @size and @queued() <= (old self).queued()
-  claim if result < @limits.moves_per_call { @parked() == @queued() and not @is_retry_due }
+  claim if result < @limits.moves_per_call { @parked() == @queued() and not @retry.is_due }
   claim if result < @limits.moves_per_call { @is_best_arranged() } by {
     settled_table_is_best(self)
   }
@@ -256,7 +255,7 @@ pub inline fn Table.advance(edit self) -> Int {
   claim never frees
 
   if @queued() > 0 { return @make_moves() }
-  (@is_retry_due, @retry_delay) = (false, 0)
+  @retry.reset()
   0
 }
 

@@ -128,7 +128,7 @@ spec fn Table.could_follow(self, plan: [Placement<K>]) -> Bool {
 }
 
 proof fn settled_table_is_best<K: Hashed, V: Plain>(table: Table<K, V>) {
-  require not table.queue.has_head() and not table.is_retry_due
+  require not table.queue.has_head() and not table.retry.is_due
   claim table.is_best_arranged()
 
   unfold Table.is_best_arranged

@@ -73,7 +73,7 @@ inline fn Table.erase(edit self, probe: Probe<K>) -> Answer<V> {
 
   // Even a queued key's removal can make room, since the chain that displaced it may have left
   // behind a key that could move out again.
-  @is_retry_due = true
+  @retry.request()
   @size = @size -% 1
   Answer { value: search.value, steps: search.steps + 1 }
 }

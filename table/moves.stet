@@ -18,7 +18,7 @@ internal fn Limits.max_retry_delay(self) -> Int { @queue_capacity + @slots }
 fn Table.make_moves(edit self) -> Size {
   claim every key: K { identical(@value_of(key), (old self).value_of(key)) }
   claim @size == old @size and @queued() <= (old self).queued()
-  claim if result < @limits.moves_per_call { @parked() == @queued() and not @is_retry_due }
+  claim if result < @limits.moves_per_call { @parked() == @queued() and not @retry.is_due }
   claim @carries_sweeps_from(old self)
   claim @moves_left() + result <= (old self).moves_left()
   claim identical(@outline(), (old self).outline().after_moves(@limits.moves_per_call))
@@ -56,7 +56,7 @@ inline fn Table.choose_head(edit self) {
     @queue.chain().moves == (old @queue).chain().moves
   }
 
-  claim @queue.has_head() or not @is_retry_due
+  claim @queue.has_head() or not @retry.is_due
   claim identical(@outline(), (old self).outline().with_head_chosen())
   claim @carries_sweeps_from(old self)
   claim @moves_left() <= (old self).moves_left()
@@ -65,19 +65,11 @@ inline fn Table.choose_head(edit self) {
   // doesn't show that there's no room for its entry, so it's owed another try.
   if @queue.has_head() and @queue.chain().moves >= @limits.max_chain_moves() {
     @queue.park_head()
-    @is_retry_due = true
+    @retry.request()
   }
 
-  if not @is_retry_due or @queue.chain().moves > 0 { return }
-
-  // A retry waits for the other entries, so that steady removals can't starve them. It doesn't wait
-  // for ever, so that steady insertions can't starve the parked ones.
-  if @queue.has_head() and @retry_delay < @limits.max_retry_delay() {
-    @retry_delay += 1
-  } else {
-    @queue.unpark()
-    (@is_retry_due, @retry_delay) = (false, 0)
-  }
+  if @queue.chain().moves > 0 { return }
+  if @retry.try_begin(@queue.has_head(), @limits.max_retry_delay()) { @queue.unpark() }
 }
 
 // The displaced entry takes the head's place in the queue, so a move never needs more room. Like

@@ -14,7 +14,7 @@ pub spec fn Table.value_of(self, key: K) -> V? { @slots.get(key) else @queue.get
 pub spec fn Table.moves_left(self) -> Int {
   claim 0 <= result <= @queue.chain().moves + 2 * @queued() * (12 * @limits.slots + 32)
 
-  moves_needed(@slots, @queue, @is_retry_due)
+  moves_needed(@slots, @queue, @retry.is_due)
 }
 
 // Whether no arrangement of the table's keys would give more of them a slot.
@@ -63,8 +63,8 @@ internal spec fn Table.outline(self) -> Outline<K> {
     layout: @slots.layout,
     seats: @slots.seats(),
     line: @queue.line(),
-    is_retry_due: @is_retry_due,
-    retry_delay: @retry_delay,
+    is_retry_due: @retry.is_due,
+    retry_delay: @retry.delay,
   }
 }
 

@@ -44,6 +44,11 @@ fn overlong(n: Int) -> Table<Pinned, Int> {
   }
   table
 }
+fn put_off_retry(edit table: Table<Pinned, Int>) {
+  table.retry.request()
+  max_delay = table.limits.max_retry_delay()
+  while table.retry.delay < max_delay { _ = table.retry.try_begin(true, max_delay) }
+}
 fn start_sweeps(edit table: Table<Pinned, Int>) {
   for sweep in 0..table.sweep_count() { _ = table.start_sweep(sweep) }
 }
@@ -63,7 +68,7 @@ FULL = BUSY + "; enqueue(edit t, pinned(110, 110, 255))"
 UNQUEUED = "var t = unqueued(n)"
 ALL_PARKED = "var t = all_parked(n)"
 NEW_HEAD = "var t = busy(n, pinned(0, 0, 1), 0)"
-OVERDUE = NEW_HEAD + "; t.retry_delay = t.limits.max_retry_delay()"
+OVERDUE = NEW_HEAD + "; put_off_retry(edit t)"
 AT_RENEWAL = "var t = busy(max(n, 20), pinned(0, 0, 1), if n < 20 { 32 } else { 128 })"
 CLEARED = BUSY + "; _ = t.clear()"
 REFUSED = "t.insert(pinned(120, 120), 1).steps catch refusal { refusal.steps }"
