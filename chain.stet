@@ -5,15 +5,27 @@
 // one key that went into the lower half, the landmark, and watch for it to head there again.
 
 import ./hashing { Hashed }
+import ./pages { Resident }
 import ./slots { Half }
 
 // A removal between calls can cut the landmark off from the chain, so a new one is chosen whenever
 // the chain's length doubles, as in Brent's algorithm. Most loops are caught before this length.
 const first_renewal: u64 = 32
 
-pub type Chain<K: Hashed> { pub readonly moves: u64, pub readonly landmark: K? }
+pub type Chain<K: Hashed> {
+  pub readonly moves: u64,
+  // A key can take many pages.
+  pub readonly landmark: Resident<K?>,
+}
 
-pub fn Chain.new() -> Chain<K> { Chain { moves: 0, landmark: none } }
+pub fn Chain.new() -> Chain<K> { Chain { moves: 0, landmark: Resident<K?>.new(none) } }
+
+pub fn Chain.reset(edit self) {
+  claim identical(self, Chain<K>.new())
+
+  @moves = 0
+  @landmark.item() = none
+}
 
 pub fn Chain.next_half(self) -> Half {
   if @moves % 2 == 0 { :lower } else { :upper }
@@ -25,7 +37,7 @@ pub fn is_renewal(moves: u64) -> Bool {
 }
 
 pub fn Chain.record_move(edit self, placed: K) {
-  if is_renewal(@moves) { @landmark = placed }
+  if is_renewal(@moves) { @landmark.item() = placed }
 
   // If this wraps, the halves still alternate, and the watch starts afresh.
   @moves = @moves +% 1
@@ -38,4 +50,6 @@ pub spec fn Chain.after_move(self, placed: K) -> Chain<K> {
 }
 
 // Whether placing this key next would repeat an earlier move.
-pub fn Chain.would_repeat(self, next: K) -> Bool { @next_half() is :lower and @landmark == next }
+pub fn Chain.would_repeat(self, next: K) -> Bool {
+  @next_half() is :lower and @landmark.item() == next
+}

@@ -109,7 +109,7 @@ pub unique type Table<K: Hashed, V: Plain> {
   claim every key: K { @slots.get(key) is none or @queue.get(key) is none }
 
   // No chain goes on for ever, whatever keys are added and removed meanwhile.
-  claim @queue.chain().moves <= longest_chain(@slots.count())
+  claim @queue.chain.moves <= longest_chain(@slots.count())
 
   // No entry stays parked when there may be room for it.
   claim @retry.is_due or is_rightly_parked(@slots, @queue)

@@ -238,11 +238,11 @@ test "emptying forgets a chain that's under way, and a retry that's been put off
   _ = table.insert(pinned(99, 99), 0)
   _ = table.store(table.slots.probe(pinned(0, 0, id: 1)), 99)
   _ = table.remove(pinned(99, 99))
-  expect table.parked() == 1 and table.queue.chain().moves == 1
+  expect table.parked() == 1 and table.queue.chain.moves == 1
   expect table.retry.is_due and table.retry.delay == 1
 
   _ = table.clear()
-  expect table.parked() == 0 and table.queue.chain() == pinned_table(4, 1).queue.chain()
+  expect table.parked() == 0 and table.queue.chain == pinned_table(4, 1).queue.chain
   expect not table.retry.is_due and table.retry.delay == 0
 }
 

@@ -4,7 +4,6 @@
 
 import ./chain { Chain }
 import ./hashing { Hashed }
-import ./pages { Resident }
 import ./proofs/outline { Line }
 import ./ring { Ring }
 import ./slots { Entry, Half }
@@ -13,11 +12,11 @@ pub type Queue<K: Hashed, V: Plain> {
   pub readonly entries: Ring<Entry<K, V>>,
   // The number of parked entries, and so the head's position.
   pub readonly parked: Size,
-  // A chain has room for a key, which can take many pages.
-  resident_chain: Resident<Chain<K>>,
+  // The head's chain.
+  pub readonly chain: Chain<K>,
 } where parked <= entries.size
   // No entry inherits another's chain.
-  claim @parked < @entries.size or @chain().moves == 0
+  claim @parked < @entries.size or @chain.moves == 0
 
   // No key is queued twice.
   claim every i in 0..@entries.size {
@@ -30,10 +29,8 @@ pub fn Queue.new(capacity: Size) -> Queue<K, V> {
   require capacity > 0
   claim result.entries.capacity() == capacity
 
-  Queue { entries: Ring.new(capacity), parked: 0, resident_chain: Resident.new(Chain.new()) }
+  Queue { entries: Ring.new(capacity), parked: 0, chain: Chain.new() }
 }
-
-pub fn Queue.chain(self) -> read Chain<K> { @resident_chain.item() }
 
 pub fn Queue.has_room(self) -> Bool { @entries.size < @entries.capacity() }
 
@@ -87,12 +84,12 @@ pub spec fn Queue.cell_of(self, key: K) -> Int? {
 pub spec fn Queue.line(self) -> Line<K> {
   opaque
 
-  claim result.parked == @parked and identical(result.chain, @chain())
+  claim result.parked == @parked and identical(result.chain, @chain)
   claim result.keys.size == @entries.size
   claim every position in 0..@entries.size { result.keys[position] == @entries.at(position).key }
 
   keys = range_list(0, @entries.size).map(position => @entries.at(position).key)
-  Line { keys, parked: @parked, chain: @chain() }
+  Line { keys, parked: @parked, chain: @chain }
 }
 
 pub spec fn Queue.is_parked(self, key: K) -> Bool {
@@ -102,7 +99,7 @@ pub spec fn Queue.is_parked(self, key: K) -> Bool {
 // Whether the same keys are parked as before, and any chain is where it was.
 spec fn Queue.continues(self, before: Queue<K, V>) -> Bool {
   @parked == before.parked
-    and identical(@chain(), before.chain())
+    and identical(@chain, before.chain)
     and (not before.has_head() or (@has_head() and @head().key == before.head().key))
     and every key: K { @is_parked(key) == before.is_parked(key) }
 }
@@ -139,7 +136,7 @@ pub fn Queue.set_value(edit self, position: Size, value: V) {
 }
 
 // The half of the slots that the head goes to next.
-pub fn Queue.next_half(self) -> Half { @chain().next_half() }
+pub fn Queue.next_half(self) -> Half { @chain.next_half() }
 
 // The head has taken another entry's slot, so that entry carries the chain on, or is parked if the
 // chain is endless.
@@ -159,11 +156,11 @@ pub fn Queue.replace_head(edit self, displaced: Entry<K, V>) {
     other == placed or other == displaced.key or @cell_of(other) == (old self).cell_of(other)
   }
 
-  spec next = (old self).chain().after_move(placed)
+  spec next = (old self).chain.after_move(placed)
   claim if next.would_repeat(displaced.key) {
-    @parked == old @parked + 1 and @chain().moves == 0
+    @parked == old @parked + 1 and @chain.moves == 0
   } else {
-    @parked == old @parked and identical(@chain(), next) and identical(@head(), displaced)
+    @parked == old @parked and identical(@chain, next) and identical(@head(), displaced)
   }
 
   claim every key: K {
@@ -171,27 +168,27 @@ pub fn Queue.replace_head(edit self, displaced: Entry<K, V>) {
       == ((old self).is_parked(key) or (@parked > old @parked and key == displaced.key))
   }
 
-  @resident_chain.item().record_move(@entries.at(@parked).key)
+  @chain.record_move(@entries.at(@parked).key)
   @entries.set(@parked, displaced)
-  if @chain().would_repeat(displaced.key) { @park_head() }
+  if @chain.would_repeat(displaced.key) { @park_head() }
 }
 
 // Ends the chain under way, and leaves its entry in the queue.
 pub fn Queue.park_head(edit self) {
   require @has_head()
-  claim identical(@entries, old @entries) and @parked == old @parked + 1 and @chain().moves == 0
+  claim identical(@entries, old @entries) and @parked == old @parked + 1 and @chain.moves == 0
   claim identical(@line(), (old self).line().with_head_parked())
   claim every key: K { identical(@get(key), (old self).get(key)) }
   claim every key: K { @cell_of(key) == (old self).cell_of(key) }
 
   @parked += 1
-  @resident_chain.item() = Chain.new()
+  @chain.reset()
 }
 
 // Gives every parked entry another try, ahead of any that are waiting.
 pub fn Queue.unpark(edit self) {
-  require @chain().moves == 0
-  claim identical(@entries, old @entries) and @parked == 0 and @chain().moves == 0
+  require @chain.moves == 0
+  claim identical(@entries, old @entries) and @parked == 0 and @chain.moves == 0
   claim identical(@line(), Line { ..(old self).line(), parked: 0 })
   claim every key: K { identical(@get(key), (old self).get(key)) }
   claim every key: K { @cell_of(key) == (old self).cell_of(key) }
@@ -224,8 +221,8 @@ pub fn Queue.remove(edit self, position: Size) {
         == if (old self).cell_of(other) == filler { some(gap) } else { (old self).cell_of(other) }
   }
 
-  claim if position == old @parked { @parked == old @parked and @chain().moves == 0 }
-  claim position == old @parked or identical(@chain(), (old self).chain())
+  claim if position == old @parked { @parked == old @parked and @chain.moves == 0 }
+  claim position == old @parked or identical(@chain, (old self).chain)
   claim every other: K {
     if @is_parked(other) { (old self).is_parked(other) }
   }
@@ -236,14 +233,14 @@ pub fn Queue.remove(edit self, position: Size) {
     return
   }
 
-  if position == @parked { @resident_chain.item() = Chain.new() } else { @parked -= 1 }
+  if position == @parked { @chain.reset() } else { @parked -= 1 }
   @entries.drop_first()
 }
 
 pub fn Queue.clear(edit self) {
   claim @entries.size == 0 and identical(@line(), Line<K>.empty())
 
-  @resident_chain.item() = Chain.new()
+  @chain.reset()
   @parked = 0
   @entries.clear()
 }

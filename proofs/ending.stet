@@ -113,14 +113,14 @@ spec fn is_trail<K: Hashed>(walk: Walk<K>, trail: [Int]) -> Bool {
   trail.size >= 1
     and (every slot in trail { 0 <= slot < walk.seats.size })
     and trail.all_distinct(slot => slot)
-    and (walk.seats[trail[0]] is some(probe) and walk.chain.landmark == probe.key)
+    and (walk.seats[trail[0]] is some(probe) and walk.chain.landmark.item() == probe.key)
     and every i in 1..trail.size { exit(walk.seats, trail[i]) == trail[i - 1] }
 }
 
 // The head is the landmark, or is about to become it.
 proof fn lap_ends<K: Hashed>(walk: Walk<K>, deadline: Int, budget: Int) {
   require walk.is_valid() and is_kept(walk.chain.moves, deadline)
-  require is_renewal(walk.chain.moves) or walk.chain.landmark == walk.head.key
+  require is_renewal(walk.chain.moves) or walk.chain.landmark.item() == walk.head.key
   require min(budget, deadline - walk.chain.moves)
     >= 2 * walk.seats.size + next_lap(walk.to(), walk.seats.size)
   decreases (budget, 0)

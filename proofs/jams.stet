@@ -72,10 +72,11 @@ pub spec fn ends_jammed<K: Hashed>(walk: Walk<K>, slot: Int) -> Bool {
 // landmark came from one of them.
 spec fn has_visited<K: Hashed>(walk: Walk<K>, region: Region) -> Bool {
   region.has(walk.from())
-    and (walk.chain.landmark is some(key) and (key == walk.head.key or holds(walk.seats, key)))
-    and (if walk.chain.landmark == walk.head.key { region.has(walk.head.lower) })
+    and (walk.chain.landmark.item() is some(key)
+      and (key == walk.head.key or holds(walk.seats, key)))
+    and (if walk.chain.landmark.item() == walk.head.key { region.has(walk.head.lower) })
     and every slot: Int {
-      if walk.seats.get(slot) is some(some(probe)) and walk.chain.landmark == probe.key {
+      if walk.seats.get(slot) is some(some(probe)) and walk.chain.landmark.item() == probe.key {
         region.has(probe.lower)
       } else {
         not region.has(slot) or leads_into(walk.seats, slot, region)

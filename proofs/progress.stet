@@ -6,7 +6,7 @@ spec fn walk_of<K: Hashed, V: Plain>(slots: Slots<K, V>, queue: Queue<K, V>) -> 
   require queue.has_head()
   claim result.is_valid()
 
-  Walk { seats: slots.seats(), head: slots.probe(queue.head().key), chain: queue.chain() }
+  Walk { seats: slots.seats(), head: slots.probe(queue.head().key), chain: queue.chain }
 }
 
 // The head's chain has to end, then each waiting entry's, and then any that are tried again.
@@ -17,7 +17,7 @@ spec fn moves_needed<K: Hashed, V: Plain>(
 ) -> Int {
   opaque
 
-  claim 0 <= result <= queue.chain().moves + 2 * queue.entries.size * longest_chain(slots.count())
+  claim 0 <= result <= queue.chain.moves + 2 * queue.entries.size * longest_chain(slots.count())
 
   chain = longest_chain(slots.count())
   retries = queue.entries.size * chain
@@ -26,7 +26,7 @@ spec fn moves_needed<K: Hashed, V: Plain>(
   }
 
   head = moves_to_end(walk_of(slots, queue))
-  will_be_cut_short = queue.chain().moves + head > chain
+  will_be_cut_short = queue.chain.moves + head > chain
   first_tries = head + (queue.entries.size - queue.parked - 1) * chain
   if is_retry_due or will_be_cut_short { first_tries + retries } else { first_tries }
 }
@@ -67,7 +67,7 @@ spec fn is_move<K: Hashed, V: Plain>(
     and new_queue.entries.size == queue.entries.size - Int(walk.finds_room())
     and new_queue.parked == queue.parked + Int(walk.parks())
     and (if walk.is_ending() {
-      new_queue.chain().moves == 0
+      new_queue.chain.moves == 0
     } else {
       identical(walk_of(new_slots, new_queue), next)
     })

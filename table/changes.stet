@@ -24,7 +24,7 @@ inline fn Table.store(edit self, probe: Probe<K>, value: V) -> Answer<V> fails Q
   }
 
   claim if previous is not none { @moves_left() == (old self).moves_left() }
-  claim @queue.chain().moves == (old @queue).chain().moves
+  claim @queue.chain.moves == (old @queue).chain.moves
   claim if succeeds { 1 <= result.steps <= 3 + @limits.queue_capacity }
   claim if succeeds { has_taken<K, V>(result.steps) }
   claim if fails QueueFull { steps } { 1 <= steps <= 2 + @queued() and has_taken<K, V>(steps) }
@@ -54,7 +54,7 @@ inline fn Table.erase(edit self, probe: Probe<K>) -> Answer<V> {
   claim @carries_sweeps_from(old self)
   claim identical(@outline(), (old self).outline().with_erased(probe.key))
   claim if result.value is none { identical(self, old self) }
-  claim @queue.chain().moves == (old @queue).chain().moves or (old @queue).is_head(probe.key)
+  claim @queue.chain.moves == (old @queue).chain.moves or (old @queue).is_head(probe.key)
   claim 1 <= result.steps <= 3 + @limits.queue_capacity
   claim has_taken<K, V>(result.steps)
 

@@ -51,9 +51,9 @@ fn Table.make_moves(edit self) -> Size {
 inline fn Table.choose_head(edit self) {
   claim every key: K { identical(@value_of(key), (old self).value_of(key)) }
   claim @size == old @size and @queued() == (old self).queued()
-  claim @queue.chain().moves < @limits.max_chain_moves()
-  claim if (old @queue).chain().moves < @limits.max_chain_moves() {
-    @queue.chain().moves == (old @queue).chain().moves
+  claim @queue.chain.moves < @limits.max_chain_moves()
+  claim if (old @queue).chain.moves < @limits.max_chain_moves() {
+    @queue.chain.moves == (old @queue).chain.moves
   }
 
   claim @queue.has_head() or not @retry.is_due
@@ -63,12 +63,12 @@ inline fn Table.choose_head(edit self) {
 
   // Keys that keep being replaced can lead a chain on for ever without its repeating a move. That
   // doesn't show that there's no room for its entry, so it's owed another try.
-  if @queue.has_head() and @queue.chain().moves >= @limits.max_chain_moves() {
+  if @queue.has_head() and @queue.chain.moves >= @limits.max_chain_moves() {
     @queue.park_head()
     @retry.request()
   }
 
-  if @queue.chain().moves > 0 { return }
+  if @queue.chain.moves > 0 { return }
   if @retry.try_begin(@queue.has_head(), @limits.max_retry_delay()) { @queue.unpark() }
 }
 
@@ -76,7 +76,7 @@ inline fn Table.choose_head(edit self) {
 // the search, this leaves the hashing to its caller.
 inline fn Table.move_head(edit self, probe: Probe<K>) {
   require @queue.has_head()
-  proved require @queue.chain().moves < @limits.max_chain_moves()
+  proved require @queue.chain.moves < @limits.max_chain_moves()
   proved require probe == @slots.probe(@queue.head().key)
   claim Slots.put.calls.size == 1 and writes() == 2
   claim every key: K { identical(@value_of(key), (old self).value_of(key)) }
@@ -86,7 +86,7 @@ inline fn Table.move_head(edit self, probe: Probe<K>) {
   claim @carries_sweeps_from(old self)
 
   // The move is counted, unless it ends the chain.
-  claim @queue.chain().moves == (old @queue).chain().moves + 1
+  claim @queue.chain.moves == (old @queue).chain.moves + 1
     or @queued() - @parked() < (old self).queued() - (old self).parked()
 
   slot = probe.slot(@queue.next_half())

@@ -12,7 +12,7 @@ pub spec fn Table.value_of(self, key: K) -> V? { @slots.get(key) else @queue.get
 // The most moves that can be made before there's nothing left to do, if no key is added or removed
 // meanwhile.
 pub spec fn Table.moves_left(self) -> Int {
-  claim 0 <= result <= @queue.chain().moves + 2 * @queued() * (12 * @limits.slots + 32)
+  claim 0 <= result <= @queue.chain.moves + 2 * @queued() * (12 * @limits.slots + 32)
 
   moves_needed(@slots, @queue, @retry.is_due)
 }
