@@ -1,0 +1,78 @@
+// A sweep hands over the right keys, and ends on time, whatever calls are made meanwhile.
+
+part of proved
+
+// What a caller saw of one sweep and one key.
+pub data Watch {
+  times_handed_over: Int = 0,
+  was_removed: Bool = false,
+  sweep_calls: Int = 0,
+  has_finished: Bool = false,
+}
+
+// Starts a sweep, and makes any calls at all, until they start that sweep again.
+pub fn watch_key(edit table: Table<AnyKey, u64>, sweep: Int, key: AnyKey, calls: [Call]) -> Watch {
+  require 0 <= sweep < table.sweep_count()
+  spec was_there = (old table).value_of(key) is not none
+
+  claim succeeds
+
+  // No key comes twice, and none comes that was accepted after the start.
+  claim if succeeds { result.times_handed_over <= Int(was_there) }
+
+  // No key that stays is left out.
+  claim if succeeds and was_there and result.has_finished and not result.was_removed {
+    result.times_handed_over == 1
+  }
+
+  // The sweep ends on time.
+  claim if succeeds {
+    result.has_finished or result.sweep_calls < table.limits.max_sweep_calls()
+  }
+
+  claim if succeeds and not calls.has(:start_sweep(sweep)) {
+    result.sweep_calls == calls.count_of(:continue_sweep(sweep))
+  }
+
+  _ = table.start_sweep(sweep)
+  var watch = Watch {}
+  for at, call in calls {
+    invariant 0 <= watch.sweep_calls <= at and 0 <= watch.times_handed_over
+    invariant watch.sweep_calls == calls[..at].count_of(:continue_sweep(sweep))
+    invariant watch.times_handed_over + Int(table.owes(sweep, key)) <= Int(was_there)
+    invariant watch.was_removed
+      or watch.times_handed_over + Int(table.owes(sweep, key)) == Int(was_there)
+    invariant if watch.has_finished {
+      table.calls_to_finish(sweep) == 1 and not table.owes(sweep, key)
+    } else {
+      watch.sweep_calls + table.calls_to_finish(sweep)
+        <= table.limits.slots + table.limits.queue_capacity + 1
+    }
+
+    match call {
+      :insert(other, value) => _ = table.insert(other, value) catch _ {}
+      :remove(other) => {
+        _ = table.remove(other)
+        if other == key { watch.was_removed = true }
+      }
+      :advance => _ = table.advance()
+      :clear => {
+        _ = table.clear()
+        watch.was_removed = true
+      }
+      :start_sweep(other) => {
+        if other == sweep { break }
+        _ = table.start_sweep(other) catch _ {}
+      }
+      :continue_sweep(other) => {
+        answer = table.continue_sweep(other) catch _ { continue }
+        if other != sweep { continue }
+        watch.sweep_calls += 1
+        watch.has_finished = answer.found is :finished
+        if answer.found is :entry(found, _) and found == key { watch.times_handed_over += 1 }
+      }
+    }
+  }
+
+  watch
+}
