@@ -7,11 +7,12 @@
 
 part laws/step_counts, laws/finishing, laws/whole_sweep, laws/emptying
 
-import ./cuckoo { QueueFull, Table }
+import ./cuckoo { Found, QueueFull, Table }
 import ./hashing { Hashed }
 import ./ring { Ring }
 import ./slots { Slots }
 import ./steps { has_done_nothing, has_taken, looks, writes }
+import ./warm_up { Call }
 
 // A key that carries its own hash, so that the claims cover every way that keys could collide.
 pub data AnyKey { id: u64, bits: u64 }
@@ -20,21 +21,19 @@ pub AnyKey is Hashed {
   fn hash(self, _seed: u64) -> u64 { @bits }
 }
 
-pub type Call =
-  | insert(AnyKey, u64)
-  | remove(AnyKey)
-  | advance
-  | clear
-  | start_sweep(Int)
-  | continue_sweep(Int)
+// Any call at all, with the value to store if it's an insertion.
+pub data Request { call: Call<AnyKey>, value: u64 }
 
-// What a caller learns from one call.
-data Reply { is_refused: Bool = false, value: u64? = none, handed_over: AnyKey? = none }
+// What a caller learns from one call. Only `continue_sweep` has `found` anything.
+data Reply { is_refused: Bool = false, value: u64? = none, found: Found<AnyKey, u64>? = none }
 
-inline fn make(edit table: Table<AnyKey, u64>, call: Call) -> Reply {
-  match call {
-    :insert(key, value) => {
-      answer = table.insert(key, value) catch _ { return Reply { is_refused: true } }
+fn Reply.hands_over(self, key: AnyKey) -> Bool { @found is some(:entry(found, _)) and found == key }
+
+inline fn make(edit table: Table<AnyKey, u64>, request: Request) -> Reply {
+  match request.call {
+    :get(key) => return Reply { value: table.get(key).value }
+    :insert(key) => {
+      answer = table.insert(key, request.value) catch _ { return Reply { is_refused: true } }
       return Reply { value: answer.value }
     }
     :remove(key) => return Reply { value: table.remove(key).value }
@@ -43,7 +42,7 @@ inline fn make(edit table: Table<AnyKey, u64>, call: Call) -> Reply {
     :start_sweep(sweep) => _ = table.start_sweep(sweep) catch _ {}
     :continue_sweep(sweep) => {
       answer = table.continue_sweep(sweep) catch _ { return Reply {} }
-      if answer.found is :entry(key, _) { return Reply { handed_over: key } }
+      return Reply { found: answer.found }
     }
   }
 

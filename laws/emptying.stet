@@ -3,32 +3,37 @@
 part of proved
 
 // Empties the table, and makes any calls at all, until they insert this key again.
-pub fn comes_back(edit table: Table<AnyKey, u64>, key: AnyKey, calls: [Call]) -> Bool {
+pub fn comes_back(edit table: Table<AnyKey, u64>, key: AnyKey, requests: [Request]) -> Bool {
   claim not result
 
   _ = table.clear()
-  for call in calls {
+  for request in requests {
     invariant table.value_of(key) is none
 
-    if call is :insert(other, _) and other == key { break }
-    if make(edit table, call).handed_over == key { return true }
+    if request.call == :insert(key) { break }
+    if make(edit table, request).hands_over(key) { return true }
   }
 
   table.get(key).value is not none
 }
 
 // Empties a table, and makes any calls at all, both on it and on a new one.
-pub fn acts_as_new(edit used: Table<AnyKey, u64>, seed: u64, key: AnyKey, calls: [Call]) -> Bool {
+pub fn acts_as_new(
+  edit used: Table<AnyKey, u64>,
+  seed: u64,
+  key: AnyKey,
+  requests: [Request],
+) -> Bool {
   proved require used.seed() == seed
   claim result
 
   _ = used.clear()
   var new = Table<AnyKey, u64>.new(used.limits, seed, used.sweep_count())
-  for call in calls {
+  for request in requests {
     invariant identical(used.outline(), new.outline()) and used.size == new.size
     invariant every each: AnyKey { used.value_of(each) == new.value_of(each) }
 
-    (actual, expected) = (make(edit used, call), make(edit new, call))
+    (actual, expected) = (make(edit used, request), make(edit new, request))
     if actual.is_refused != expected.is_refused or actual.value != expected.value { return false }
   }
 

@@ -11,7 +11,12 @@ pub data Watch {
 }
 
 // Starts a sweep, and makes any calls at all, until they start that sweep again.
-pub fn watch_key(edit table: Table<AnyKey, u64>, sweep: Int, key: AnyKey, calls: [Call]) -> Watch {
+pub fn watch_key(
+  edit table: Table<AnyKey, u64>,
+  sweep: Int,
+  key: AnyKey,
+  requests: [Request],
+) -> Watch {
   require 0 <= sweep < table.sweep_count()
   spec was_there = (old table).value_of(key) is not none
 
@@ -30,15 +35,15 @@ pub fn watch_key(edit table: Table<AnyKey, u64>, sweep: Int, key: AnyKey, calls:
     result.has_finished or result.sweep_calls < table.limits.max_sweep_calls()
   }
 
-  claim if succeeds and not calls.has(:start_sweep(sweep)) {
-    result.sweep_calls == calls.count_of(:continue_sweep(sweep))
+  claim if succeeds and requests.all(each => each.call != :start_sweep(sweep)) {
+    result.sweep_calls == requests.count(each => each.call == :continue_sweep(sweep))
   }
 
   _ = table.start_sweep(sweep)
   var watch = Watch {}
-  for at, call in calls {
+  for at, request in requests {
     invariant 0 <= watch.sweep_calls <= at and 0 <= watch.times_handed_over
-    invariant watch.sweep_calls == calls[..at].count_of(:continue_sweep(sweep))
+    invariant watch.sweep_calls == requests[..at].count(each => each.call == :continue_sweep(sweep))
     invariant watch.times_handed_over + Int(table.owes(sweep, key)) <= Int(was_there)
     invariant watch.was_removed
       or watch.times_handed_over + Int(table.owes(sweep, key)) == Int(was_there)
@@ -49,28 +54,13 @@ pub fn watch_key(edit table: Table<AnyKey, u64>, sweep: Int, key: AnyKey, calls:
         <= table.limits.slots + table.limits.queue_capacity + 1
     }
 
-    match call {
-      :insert(other, value) => _ = table.insert(other, value) catch _ {}
-      :remove(other) => {
-        _ = table.remove(other)
-        if other == key { watch.was_removed = true }
-      }
-      :advance => _ = table.advance()
-      :clear => {
-        _ = table.clear()
-        watch.was_removed = true
-      }
-      :start_sweep(other) => {
-        if other == sweep { break }
-        _ = table.start_sweep(other) catch _ {}
-      }
-      :continue_sweep(other) => {
-        answer = table.continue_sweep(other) catch _ { continue }
-        if other != sweep { continue }
-        watch.sweep_calls += 1
-        watch.has_finished = answer.found is :finished
-        if answer.found is :entry(found, _) and found == key { watch.times_handed_over += 1 }
-      }
+    if request.call == :start_sweep(sweep) { break }
+    reply = make(edit table, request)
+    if request.call == :remove(key) or request.call is :clear { watch.was_removed = true }
+    if request.call == :continue_sweep(sweep) and reply.found is some(found) {
+      watch.sweep_calls += 1
+      watch.has_finished = found is :finished
+      if reply.hands_over(key) { watch.times_handed_over += 1 }
     }
   }
 
