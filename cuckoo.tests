@@ -1,22 +1,19 @@
-// A key that names its own two slots, in a table of 128 slots to each half.
-data Pinned { lower: u8, upper: u8, id: u8 = 0 } where lower < 128 and upper < 128
+import ./test/helpers/pinned { Pinned }
 
-Pinned is Hashed {
-  fn hash(self, _seed: u64) -> u64 { (u64(@lower) << 57) | (u64(@upper) << 25) }
+type PinnedKey = Pinned<128>
+
+fn pinned(lower: Int, upper: Int, id: Int = 0) -> PinnedKey {
+  PinnedKey { lower: u8(lower), upper: u8(upper), id }
 }
 
-fn pinned(lower: Int, upper: Int, id: Int = 0) -> Pinned {
-  Pinned { lower: u8(lower), upper: u8(upper), id: u8(id) }
-}
-
-fn pinned_table(queue_capacity: Size, moves_per_call: Size) -> Table<Pinned, Int> {
+fn pinned_table(queue_capacity: Size, moves_per_call: Size) -> Table<PinnedKey, Int> {
   Table.new(Limits { slots: 256, queue_capacity, moves_per_call })
 }
 
 // Fills the first few slots of both halves, so that each key's other slot holds the next key. The
 // last key's other slot is empty. Each key's value is its position in the result.
-fn lay_chain(edit table: Table<Pinned, Int>, pairs: Int) -> List<Pinned> {
-  var keys = List<Pinned>()
+fn lay_chain(edit table: Table<PinnedKey, Int>, pairs: Int) -> List<PinnedKey> {
+  var keys = List<PinnedKey>()
   for slot in 0..=pairs { keys.push(pinned(slot, slot)) }
   for slot in 0..pairs { keys.push(pinned(slot + 1, slot)) }
   for value, key in keys { _ = table.insert(key, value) }
@@ -139,7 +136,7 @@ test "any key can be removed at any point of a chain" {
 }
 
 // Inserts keys that all have the same two slots. Each key's value is its id.
-fn crowd(edit table: Table<Pinned, Int>, slot: Int, count: Int) {
+fn crowd(edit table: Table<PinnedKey, Int>, slot: Int, count: Int) {
   for id in 0..count { _ = table.insert(pinned(slot, slot, id), id) }
 }
 

@@ -2,19 +2,12 @@
 
 import cuckoo { Limits, Table }
 import random
-import cuckoo/hashing { Hashed }
+import ./helpers/pinned { Pinned }
 
 const half_size = 32
 
-// A key that names its own two slots.
-data Pair { lower: u8, upper: u8, id: u8 }
-
-Pair is Hashed {
-  fn hash(self, _seed: u64) -> u64 { (u64(@lower) << 59) | (u64(@upper) << 27) }
-}
-
 // Keys join their two slots into groups, and a group has room for as many keys as it has slots.
-fn keys_that_cannot_fit(keys: [Pair]) -> Int {
+fn keys_that_cannot_fit(keys: [Pinned<half_size>]) -> Int {
   var group_of = List.filled_by(2 * half_size, slot => slot)
   for key in keys {
     (from, to) = (group_of[key.lower], group_of[half_size + Int(key.upper)])
@@ -36,18 +29,23 @@ data Shape { width: Int, queue_capacity: Int, moves_per_call: Int }
 
 test "once advancing ends, only keys that can't fit are parked" (shape: Shape, seed: u64) {
   Shape { width, queue_capacity, moves_per_call } = shape
-  var table = Table<Pair, u8>.new(Limits { slots: 2 * half_size, queue_capacity, moves_per_call })
-  var rng = random.new(seed), keys = List<Pair>()
+  var table = Table<Pinned<half_size>, u8>.new(Limits {
+    slots: 2 * half_size,
+    queue_capacity,
+    moves_per_call,
+  })
+
+  var rng = random.new(seed), keys = List<Pinned<half_size>>()
   for _ in 0..40 {
     // These calls come while chains are under way.
     for _ in 0..rng.below(20) {
       if rng.below(3) == 0 and keys.size > 0 {
         _ = table.remove(keys.swap_remove(rng.below(keys.size)))
       } else if table.has_room() {
-        key = Pair {
+        key = Pinned<half_size> {
           lower: u8(rng.below(width)),
           upper: u8(rng.below(width)),
-          id: u8(rng.below(4)),
+          id: rng.below(4),
         }
 
         _ = table.insert(key, 0)

@@ -14,29 +14,29 @@ SIZES = (4, 100)
 
 # These use the helpers in cuckoo.tests. Every part of a table grows with n.
 HELPERS = """
-fn unqueued(n: Int) -> Table<Pinned, Int> {
+fn unqueued(n: Int) -> Table<PinnedKey, Int> {
   limits = Limits { slots: 256 * n, queue_capacity: 2 * n + 2, moves_per_call: 1 }
-  var table = Table<Pinned, Int>.new(limits, sweeps: sweep_count)
+  var table = Table<PinnedKey, Int>.new(limits, sweeps: sweep_count)
   _ = lay_chain(edit table, n)
   crowd(edit table, 110, 2)
   crowd(edit table, 115, 2)
   _ = table.remove(pinned(115, 115))
   table
 }
-fn all_parked(n: Int) -> Table<Pinned, Int> {
+fn all_parked(n: Int) -> Table<PinnedKey, Int> {
   var table = unqueued(n)
   for id in 2..n + 2 { enqueue(edit table, pinned(110, 110, id)) }
   while table.advance() > 0 {}
   table
 }
-fn busy(n: Int, head: Pinned, moves: Int) -> Table<Pinned, Int> {
+fn busy(n: Int, head: PinnedKey, moves: Int) -> Table<PinnedKey, Int> {
   var table = all_parked(n)
   enqueue(edit table, head)
   for id in n + 2..2 * n + 2 { enqueue(edit table, pinned(110, 110, id)) }
   for _ in 0..moves { _ = table.advance() }
   table
 }
-fn overlong(n: Int) -> Table<Pinned, Int> {
+fn overlong(n: Int) -> Table<PinnedKey, Int> {
   var table = busy(n, pinned(0, 0, 1), 0)
   for move in 0..table.limits.max_chain_moves() {
     key = pinned(move % 128, move / 128 % 128, 255 - move / 128 / 128)
@@ -44,20 +44,20 @@ fn overlong(n: Int) -> Table<Pinned, Int> {
   }
   table
 }
-fn put_off_retry(edit table: Table<Pinned, Int>) {
+fn put_off_retry(edit table: Table<PinnedKey, Int>) {
   table.retry.request()
   max_delay = table.limits.max_retry_delay()
   while table.retry.delay < max_delay { _ = table.retry.try_begin(true, max_delay) }
 }
-fn start_sweeps(edit table: Table<Pinned, Int>) {
+fn start_sweeps(edit table: Table<PinnedKey, Int>) {
   for sweep in 0..table.sweep_count() { _ = table.start_sweep(sweep) }
 }
-fn sweep_to(edit table: Table<Pinned, Int>, location: Int) {
+fn sweep_to(edit table: Table<PinnedKey, Int>, location: Int) {
   start_sweeps(edit table)
   var ahead = copy table.sweeps
   while ahead.next(0) is some(next) and next != location { _ = table.continue_sweep(0) }
 }
-fn enqueue(edit table: Table<Pinned, Int>, key: Pinned) {
+fn enqueue(edit table: Table<PinnedKey, Int>, key: PinnedKey) {
   _ = table.store(table.slots.probe(key), 0)
 }
 """

@@ -3,14 +3,9 @@
 // bystanders have other slots to themselves.
 
 import cuckoo { Limits, Table }
-import cuckoo/hashing { Hashed }
+import ./helpers/pinned { Pinned }
 
-// A key that names its own two slots, in a table of four slots to each half.
-data Pair { lower: u8, upper: u8, id: Int }
-
-Pair is Hashed {
-  fn hash(self, _seed: u64) -> u64 { (u64(@lower) << 62) | (u64(@upper) << 30) }
-}
+const half_size = 4
 
 // A key to remove is chosen by the steps that it takes to find: 1 for the lower slot, 2 for the
 // upper one, and more for the queue.
@@ -18,19 +13,19 @@ type Place = Int where 1 <= it <= 6
 type Call = add | remove(Place) | advance
 
 type Scene {
-  table: Table<Pair, u8>,
-  crowd: List<Pair> = [],
-  bystanders: List<Pair> = [],
+  table: Table<Pinned<half_size>, u8>,
+  crowd: List<Pinned<half_size>> = [],
+  bystanders: List<Pinned<half_size>> = [],
   serial: Int = 0,
 }
 
 fn Scene.new(moves_per_call: Size) -> Scene {
-  Scene { table: Table.new(Limits { slots: 8, queue_capacity: 4, moves_per_call }) }
+  Scene { table: Table.new(Limits { slots: 2 * half_size, queue_capacity: 4, moves_per_call }) }
 }
 
-fn Scene.insert(edit self, lower: u8, upper: u8) -> Pair {
+fn Scene.insert(edit self, lower: u8, upper: u8) -> Pinned<half_size> {
   @serial += 1
-  key = Pair { lower, upper, id: @serial }
+  key = Pinned<half_size> { lower, upper, id: @serial }
   _ = @table.insert(key, 0)
   key
 }
