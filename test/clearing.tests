@@ -2,39 +2,19 @@
 
 import cuckoo { Cleared, Limits, QueueFull, Table }
 import random
+import ./helpers/tables { finish, table_of }
 
-const usual_limits = Limits { slots: 6, queue_capacity: 16, moves_per_call: 4 }
-
-// It has two sweeps, and the keys from 1 up. Each value is ten times its key.
-fn table_of(key_count: Int, limits: Limits = usual_limits) -> Table<Int, Int> {
-  var table = Table<Int, Int>.new(limits, sweeps: 2)
-  for key in 1..=key_count { _ = table.insert(key, 10 * key) }
-  table
-}
-
-// Takes a sweep to its finish, and returns its entries in order of their keys.
-fn finish(edit table: Table<Int, Int>, sweep: Int) -> List<(Int, Int)> {
-  var entries = List<(Int, Int)>()
-  for _ in 0..table.limits.max_sweep_calls() {
-    match table.continue_sweep(sweep).found {
-      :entry(key, value) => entries.push((key, value))
-      :nothing => {}
-      :finished => return entries.sorted()
-    }
-  }
-
-  panic("the sweep didn't finish on time")
-}
+const tiny_limits = Limits { slots: 6, queue_capacity: 16, moves_per_call: 4 }
 
 test "an emptied table has none of its keys" {
-  var table = table_of(3)
+  var table = table_of(3, tiny_limits)
   expect table.clear() == Cleared { dropped: 3, steps: 1 }
   expect table.size == 0 and [1, 2, 3].all(key => table.get(key).value is none)
   expect table.remove(2).value is none
 }
 
 test "emptying counts the keys that are there, wherever they are" {
-  var table = table_of(0)
+  var table = table_of(0, tiny_limits)
   expect table.clear().dropped == 0
   for key in 1..=10 { _ = table.insert(key, 10 * key) }
   _ = table.remove(4)
@@ -44,7 +24,7 @@ test "emptying counts the keys that are there, wherever they are" {
 }
 
 test "a key that's inserted again after emptying is new" {
-  var table = table_of(0)
+  var table = table_of(0, tiny_limits)
   _ = table.insert(7, 70)
   _ = table.clear()
   expect table.insert(7, 71).value is none
@@ -64,7 +44,7 @@ test "a table whose queue is full of parked entries can be emptied, and filled a
 }
 
 test "a sweep hands over nothing more once the table is emptied" {
-  var table = table_of(10), taken = 0
+  var table = table_of(10, tiny_limits), taken = 0
   sweep = each(0, 1)
   _ = table.start_sweep(sweep)
   while taken < 3 {

@@ -1,35 +1,13 @@
 // What a sweep hands over, in particular cases.
 
 import cuckoo { Limits, NoSuchSweep, Table }
+import ./helpers/tables { finish, table_of }
 
 const usual_limits = Limits { slots: 3000, queue_capacity: 16, moves_per_call: 4 }
-
-// It has two sweeps, and the keys from 1 up. Each value is ten times its key.
-fn table_of(key_count: Int, limits: Limits = usual_limits) -> Table<Int, Int> {
-  var table = Table<Int, Int>.new(limits, sweeps: 2)
-  for key in 1..=key_count { _ = table.insert(key, 10 * key) }
-  table
-}
 
 fn entries_for(keys: [Int]) -> List<(Int, Int)> { keys.map(key => (key, 10 * key)) }
 
 fn keys_up_to(last: Int) -> List<Int> { List.filled_by(last, n => n + 1) }
-
-// Takes a sweep to its finish, within the limits, and returns its entries in order of their keys.
-fn finish(edit table: Table<Int, Int>, sweep: Int) -> List<(Int, Int)> {
-  var entries = List<(Int, Int)>()
-  for _ in 0..table.limits.max_sweep_calls() {
-    answer = table.continue_sweep(sweep)
-    expect 1 <= answer.steps <= table.limits.max_steps()
-    match answer.found {
-      :entry(key, value) => entries.push((key, value))
-      :nothing => {}
-      :finished => return entries.sorted()
-    }
-  }
-
-  panic("the sweep didn't finish on time")
-}
 
 fn sweep_all(edit table: Table<Int, Int>, sweep: Int) -> List<(Int, Int)> {
   expect 1 <= table.start_sweep(sweep) <= table.limits.max_steps()
@@ -52,7 +30,7 @@ fn take_three(edit table: Table<Int, Int>, sweep: Int) -> List<Int> {
 }
 
 test "a finished sweep says so until it's started again" {
-  var table = table_of(0)
+  var table = table_of(0, usual_limits)
   expect sweep_all(edit table, 0) == []
   _ = table.insert(1, 10)
   expect table.continue_sweep(0).found is :finished
@@ -61,13 +39,13 @@ test "a finished sweep says so until it's started again" {
 
 test "a sweep hands over each of 1,000 keys once, within the limits" {
   expect usual_limits.max_sweep_calls() == 3017 and usual_limits.max_steps() == 23
-  var table = table_of(1000)
+  var table = table_of(1000, usual_limits)
   entries = sweep_all(edit table, 0)
   expect entries == entries_for(keys_up_to(1000)) and entries.sum(entry => entry.1) == 5_005_000
 }
 
 test "keys that are accepted during a sweep are left for the next" {
-  var table = table_of(1000), keys = List<Int>()
+  var table = table_of(1000, usual_limits), keys = List<Int>()
   _ = table.start_sweep(0)
   while next_key(edit table, 0) is some(key) {
     keys.push(key)
@@ -98,7 +76,7 @@ test "a full table is swept while its entries move and keys are refused" {
 }
 
 test "a replaced value is handed over, but not a key that's removed and inserted again" {
-  var table = table_of(3)
+  var table = table_of(3, usual_limits)
   _ = table.start_sweep(0)
   _ = table.remove(1)
   _ = table.insert(2, 99)
@@ -110,7 +88,7 @@ test "a replaced value is handed over, but not a key that's removed and inserted
 }
 
 test "a second sweep doesn't disturb the first" {
-  var table = table_of(10)
+  var table = table_of(10, usual_limits)
   taken = take_three(edit table, 0)
   _ = table.insert(11, 110)
   expect sweep_all(edit table, 1) == entries_for(keys_up_to(11))
@@ -119,14 +97,14 @@ test "a second sweep doesn't disturb the first" {
 }
 
 test "a sweep begins afresh, however often it's started again" {
-  var table = table_of(10)
+  var table = table_of(10, usual_limits)
   _ = take_three(edit table, 0)
   for _ in 0..each(1, 2, 256, 65_536) { _ = table.start_sweep(0) }
   expect finish(edit table, 0) == entries_for(keys_up_to(10))
 }
 
 test "a sweep that was never started has finished" {
-  var table = table_of(3)
+  var table = table_of(3, usual_limits)
   expect table.continue_sweep(1).found is :finished
 }
 
