@@ -2,6 +2,7 @@
 
 import cuckoo { Cleared, Limits, QueueFull, Table }
 import random
+import ./helpers/drawing { draw_kind }
 import ./helpers/tables { finish, table_of }
 
 const tiny_limits = Limits { slots: 6, queue_capacity: 16, moves_per_call: 4 }
@@ -75,13 +76,13 @@ fn make_calls(edit table: Table<Int, Int>, seed: u64, count: Int, key_count: Int
   var rng = random.new(seed), history = List<Seen>()
   for serial in 0..count {
     key = 1 + rng.below(key_count)
-    seen = match rng.below(8) {
-      0..=2 => seen_in(table.insert(key, serial)) catch refusal {
+    seen = match draw_kind(edit rng) {
+      :insert => seen_in(table.insert(key, serial)) catch refusal {
         Seen { value: none, is_refused: true, steps: refusal.steps }
       }
-      3..=4 => seen_in(table.remove(key))
-      5..=6 => seen_in(table.get(key))
-      else => Seen { value: none, steps: table.advance() }
+      :remove => seen_in(table.remove(key))
+      :get => seen_in(table.get(key))
+      :advance => Seen { value: none, steps: table.advance() }
     }
 
     history.push(Seen { ..seen, counts: [table.size, table.queued(), table.parked()] })

@@ -1,22 +1,19 @@
 // Runs the same calls on a table and on a Map, through the package's public names alone.
 
-import cuckoo { Limits, Table }
+import cuckoo { Table }
 import random
-
-data Shape { slots: Int, queue_capacity: Int, moves_per_call: Int }
-  where 2 <= slots <= 64 and 1 <= queue_capacity <= 8 and 1 <= moves_per_call <= 5
+import ./helpers/drawing { Shape }
 
 type SmallKey = Int where 0 <= it < 64
 type Call = insert(SmallKey, u16) | remove(SmallKey) | advance | clear
 
-fn compare_with_map(shape: Shape, seed: u64, calls: [Call]) {
-  Shape { slots, queue_capacity, moves_per_call } = shape
-  limits = Limits { slots, queue_capacity, moves_per_call }
+fn compare_with_map(shape: Shape<64>, seed: u64, calls: [Call]) {
+  limits = shape.limits()
   var table = Table<Int, u16>.new(limits, seed), model = Map<Int, u16>()
   for call in calls {
     expect make_call(edit table, edit model, call) <= limits.max_steps()
-    expect table.size == model.size and table.queued() <= queue_capacity
-    expect table.has_room() == (table.queued() < queue_capacity)
+    expect table.size == model.size and table.queued() <= limits.queue_capacity
+    expect table.has_room() == (table.queued() < limits.queue_capacity)
     for key in 0..64 {
       answer = table.get(key)
       expect answer.value == model.get(key) and 1 <= answer.steps <= limits.max_lookup_steps()
@@ -53,7 +50,7 @@ fn make_call(edit table: Table<Int, u16>, edit model: Map<Int, u16>, call: Call)
   }
 }
 
-test "a table agrees with a Map" (shape: Shape, seed: u64, calls: List<Call>) {
+test "a table agrees with a Map" (shape: Shape<64>, seed: u64, calls: List<Call>) {
   compare_with_map(shape, seed, calls)
 
   // A table that's emptied so often never holds many keys.
@@ -61,7 +58,7 @@ test "a table agrees with a Map" (shape: Shape, seed: u64, calls: List<Call>) {
 }
 
 // Generated lists are seldom long enough to fill the slots.
-test "a crowded table agrees with a Map" (shape: Shape, seed: u64) {
+test "a crowded table agrees with a Map" (shape: Shape<64>, seed: u64) {
   var rng = random.new(seed), calls = List<Call>()
   for serial in 0..300 {
     key = rng.below(min(shape.slots + shape.queue_capacity, 64))

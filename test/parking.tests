@@ -24,11 +24,16 @@ fn keys_that_cannot_fit(keys: [Pinned<half_size>]) -> Int {
 }
 
 // Keys use only the first `width` slots of each half, so that there are both short and long loops.
-data Shape { width: Int, queue_capacity: Int, moves_per_call: Int }
-  where 1 <= width <= half_size and 1 <= queue_capacity <= 12 and 1 <= moves_per_call <= 4
+type Width = Int where 1 <= it <= half_size
+type QueueCapacity = Int where 1 <= it <= 12
+type MovesPerCall = Int where 1 <= it <= 4
 
-test "once advancing ends, only keys that can't fit are parked" (shape: Shape, seed: u64) {
-  Shape { width, queue_capacity, moves_per_call } = shape
+test "once advancing ends, only keys that can't fit are parked" (
+  width: Width,
+  queue_capacity: QueueCapacity,
+  moves_per_call: MovesPerCall,
+  seed: u64,
+) {
   var table = Table<Pinned<half_size>, u8>.new(Limits {
     slots: 2 * half_size,
     queue_capacity,

@@ -4,6 +4,7 @@
 import cuckoo { Answer, Cleared, Limits, QueueFull, Table }
 import random
 import cuckoo/hashing { Hashed }
+import ./helpers/drawing { Shape, draw_kind }
 
 data Item<K: Hashed> { key: K, value: Int }
 
@@ -121,8 +122,8 @@ fn PlainTable.move_head(edit self) {
   }
 }
 
-// Makes the same random calls on both tables. About 60% of the keys are held at a time, if they
-// fit. Both are also emptied before the calls whose numbers are in `clears`.
+// Makes the same random calls on both tables. Both are also emptied before the calls whose numbers
+// are in `clears`.
 fn compare_with_plain<K: Hashed>(
   limits: Limits,
   seed: u64,
@@ -135,8 +136,8 @@ fn compare_with_plain<K: Hashed>(
   for serial in 0..call_count {
     if clears.has(serial) { expect table.clear() == plain.clear() }
     key = keys[rng.below(keys.size)]
-    match rng.below(8) {
-      0..=2 => {
+    match draw_kind(edit rng) {
+      :insert => {
         actual = (some(table.insert(key, serial))) catch refusal {
           expect refusal.steps == plain.get(key).steps
           none
@@ -144,9 +145,9 @@ fn compare_with_plain<K: Hashed>(
 
         expect actual == ((some(plain.insert(key, serial))) catch _ { none })
       }
-      3..=4 => expect table.remove(key) == plain.remove(key)
-      5..=6 => expect table.get(key) == plain.get(key)
-      else => expect table.advance() == plain.advance()
+      :remove => expect table.remove(key) == plain.remove(key)
+      :get => expect table.get(key) == plain.get(key)
+      :advance => expect table.advance() == plain.advance()
     }
 
     expect table.queued() == plain.queue.size and table.parked() == plain.parked
@@ -156,26 +157,26 @@ fn compare_with_plain<K: Hashed>(
   expect table.size == plain.size()
 }
 
-data Shape { slots: Int, queue_capacity: Int, moves_per_call: Int, key_count: Int }
-  where 2 <= slots <= 200
-    and 1 <= queue_capacity <= 8
-    and 1 <= moves_per_call <= 5
-    and 1 <= key_count <= 200
+type KeyCount = Int where 1 <= it <= 200
 
-fn Shape.limits(self) -> Limits {
-  Limits { slots: @slots, queue_capacity: @queue_capacity, moves_per_call: @moves_per_call }
-}
-
-test "a table matches the plain one, at any load" (shape: Shape, seed: u64) {
-  compare_with_plain(shape.limits(), seed, List.filled_by(shape.key_count, n => n), 1000)
+test "a table matches the plain one, at any load" (
+  shape: Shape<200>,
+  key_count: KeyCount,
+  seed: u64,
+) {
+  compare_with_plain(shape.limits(), seed, List.filled_by(key_count, n => n), 1000)
 }
 
 // The gaps vary, so that some tables are crowded when they're emptied, and others have hardly been
 // used since the last time.
-test "a table that's emptied matches a plain one that's made anew" (shape: Shape, seed: u64) {
+test "a table that's emptied matches a plain one that's made anew" (
+  shape: Shape<200>,
+  key_count: KeyCount,
+  seed: u64,
+) {
   var rng = random.new(~seed), clears: List<Int> = [0]
   for i in 0..12 { clears.push(clears[i] + rng.below(1 << rng.below(10))) }
-  compare_with_plain(shape.limits(), seed, List.filled_by(shape.key_count, n => n), 1000, clears)
+  compare_with_plain(shape.limits(), seed, List.filled_by(key_count, n => n), 1000, clears)
 }
 
 // Only some bits of this key's hash vary, so different keys often look alike.
@@ -185,10 +186,14 @@ Blurred is Hashed {
   fn hash(self, seed: u64) -> u64 { @id.hash(seed) & @mask }
 }
 
-test "a table matches the plain one, however poor the hash" (shape: Shape, seed: u64) {
+test "a table matches the plain one, however poor the hash" (
+  shape: Shape<200>,
+  key_count: KeyCount,
+  seed: u64,
+) {
   masks: [u64; 4] = [0, 0xff, 0xffff_ffff_ffff_ff00, 0xe000_0000_e000_0001]
   mask = masks[Int(seed % 4)]
-  keys = List.filled_by(shape.key_count, id => Blurred { id, mask })
+  keys = List.filled_by(key_count, id => Blurred { id, mask })
   compare_with_plain(shape.limits(), seed, keys, 1000)
 }
 

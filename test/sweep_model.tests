@@ -3,6 +3,7 @@
 
 import cuckoo { Answer, Limits, Table }
 import random
+import ./helpers/drawing { Shape, draw_kind }
 
 type SmallKey = Int where 1 <= it <= 100
 type SweepNumber = Int where 0 <= it < 2
@@ -110,23 +111,16 @@ fn run(limits: Limits, seed: u64, calls: [Call]) -> Trial {
 
 fn draw_table_call(edit rng: random.Rng, key_count: SmallKey) -> Call {
   key = 1 + rng.below(key_count)
-  match rng.below(8) {
-    0..=2 => :insert(key, u16(rng.below(60_000)))
-    3..=4 => :remove(key)
-    5..=6 => :get(key)
-    else => :advance
+  match draw_kind(edit rng) {
+    :insert => :insert(key, u16(rng.below(60_000)))
+    :remove => :remove(key)
+    :get => :get(key)
+    :advance => :advance
   }
 }
 
-data Shape { slots: Int, queue_capacity: Int, moves_per_call: Int }
-  where 2 <= slots <= 24 and 1 <= queue_capacity <= 8 and 1 <= moves_per_call <= 5
-
-fn Shape.limits(self) -> Limits {
-  Limits { slots: @slots, queue_capacity: @queue_capacity, moves_per_call: @moves_per_call }
-}
-
 // There are more keys than fit, and about half of the sweeps are started again before they finish.
-fn crowded_calls(shape: Shape, seed: u64) -> List<Call> {
+fn crowded_calls(shape: Shape<24>, seed: u64) -> List<Call> {
   var rng = random.new(seed)
   locations = shape.slots + shape.queue_capacity
   List.filled_by(500, _ => {
@@ -136,24 +130,24 @@ fn crowded_calls(shape: Shape, seed: u64) -> List<Call> {
   })
 }
 
-test "sweeps hand over what they owe" (shape: Shape, seed: u64, calls: List<Call>) {
+test "sweeps hand over what they owe" (shape: Shape<24>, seed: u64, calls: List<Call>) {
   _ = run(shape.limits(), seed, calls)
 
   // A sweep seldom gets far in a table that's emptied so often.
   _ = run(shape.limits(), seed, calls.filter(call => call is not :clear))
 }
 
-test "sweeps of a crowded table hand over what they owe" (shape: Shape, seed: u64) {
+test "sweeps of a crowded table hand over what they owe" (shape: Shape<24>, seed: u64) {
   _ = run(shape.limits(), seed, crowded_calls(shape, seed))
 }
 
-test "sweeps hand over nothing from before the table was emptied" (shape: Shape, seed: u64) {
+test "sweeps hand over nothing from before the table was emptied" (shape: Shape<24>, seed: u64) {
   var calls = crowded_calls(shape, seed), rng = random.new(~seed)
   for _ in 0..4 { calls.insert(rng.below(calls.size), :clear) }
   _ = run(shape.limits(), seed, calls)
 }
 
-test "a sweep's order is repeated, whatever the other sweep does" (shape: Shape, seed: u64) {
+test "a sweep's order is repeated, whatever the other sweep does" (shape: Shape<24>, seed: u64) {
   calls = crowded_calls(shape, seed)
   alone = calls.filter(call => call is not :start_sweep(1) | :continue_sweep(1))
   expect run(shape.limits(), seed, calls).order == run(shape.limits(), seed, alone).order
