@@ -1,4 +1,5 @@
-import ./bench/faults { make }
+import ./test/helpers/call_kinds { kind_of }
+import ./test/helpers/calls { make }
 
 type Abort {}
 
@@ -10,6 +11,18 @@ test "the body runs once, and its failure is passed on" {
   }) fails Abort {}
 
   expect runs == 1
+}
+
+test "a rehearsal has every kind of call" {
+  sweeps = each(0, 2)
+  var kinds = Set<Text>()
+  table = Table<u32, u8>.new(Limits { slots: 300 }, sweeps: sweeps)
+  rehearse(table, [1, 2, 3, 4], (edit spare, call) => {
+    kinds.add(kind_of(call, spare))
+    _ = make(edit spare, call, 0)
+  })
+
+  expect kinds.size == if sweeps == 0 { 11 } else { 13 }
 }
 
 test "a rehearsal leaves the table and its sweep alone" {

@@ -7,15 +7,15 @@ import subprocess
 import sys
 import tempfile
 
-# The cases of each program in bench/.
+# The cases of each program in page_faults/.
 CASES = {
-    "page_faults": [
+    "table_memory": [
         *["small-values", "large-slots", "large-queue", "least-limits"],
         *["locals-4k", "locals-8k", "locals-20k"],
         *["drawn-small", "drawn-large-values", "drawn-optional-values"],
         *["drawn-large-keys", "drawn-large-both"],
     ],
-    "startup_faults": [
+    "after_startup": [
         *["replacement", "stack"],
         *["values-8", "values-4k", "values-32k", "keys-20k", "both-32k"],
     ],
@@ -31,7 +31,8 @@ with tempfile.TemporaryDirectory() as folder:
     runs = []
     for name, cases in CASES.items():
         program = os.path.join(folder, name)
-        subprocess.run(["stet", "build", f"bench/{name}.stet", "-o", program], check=True)
+        source = f"page_faults/{name}.stet"
+        subprocess.run(["stet", "build", source, "-o", program], check=True)
 
         # Each case has its own process, so that it can't be given pages that another has used.
         runs += [[program, case, sweeps] for case in cases for sweeps in ("0", "2")]

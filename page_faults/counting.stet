@@ -1,10 +1,11 @@
 // What the programs that count page faults have in common.
 
-import cuckoo { Answer, Table }
+import cuckoo { Table }
 import io
 import random
 import cuckoo/hashing { Hashed }
 import cuckoo/warm_up { Call }
+import ../test/helpers/calls { make }
 
 const drawn_call_count = 3000
 
@@ -16,25 +17,6 @@ pub Name<n> is Hashed {
 }
 
 pub fn name_for<n>(id: Int) -> Name<n> { Name { id: u16(id), rest: [1; n] } }
-
-// Makes a call, and returns its steps, and the value that it found if any.
-pub fn make<K: Hashed, V: Plain>(edit table: Table<K, V>, call: Call<K>, value: V) -> Answer<V> {
-  match call {
-    :get(key) => table.get(key)
-    :insert(key) => table.insert(key, value) catch refusal { only_steps(refusal.steps) }
-    :remove(key) => table.remove(key)
-    :advance => only_steps(table.advance())
-    :clear => only_steps(table.clear().steps)
-    :start_sweep(sweep) => only_steps(table.start_sweep(sweep) catch _ { 0 })
-    :continue_sweep(sweep) => {
-      answer = table.continue_sweep(sweep) catch _ { return only_steps(0) }
-      :entry(_, found) = answer.found else return only_steps(answer.steps)
-      Answer { value: found, steps: answer.steps }
-    }
-  }
-}
-
-fn only_steps<V: Plain>(steps: Int) -> Answer<V> { Answer { value: none, steps } }
 
 // Most calls are insertions, so that a table of 300 slots overfills between emptyings.
 pub fn draw_call<K: Hashed>(edit rng: random.Rng, sweeps: Size, key_for: fn(Int) -> K) -> Call<K> {

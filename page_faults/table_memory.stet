@@ -1,10 +1,18 @@
 // Fails if a call causes a page fault in a table's own memory. It does without `warm_up`, which
 // would hide any in a table on the stack. test/page_faults.py builds and runs it.
+//
+// Each of its three checks covers something that the others don't:
+// - `check_every_page` fills the slots and the queue, up to the largest sizes, so it comes to pages
+//   of the table's lists that drawn calls would miss.
+// - `check_locals` makes the first moves of a large key, in a table on the stack. Whether those
+//   reach a new page depends on the key's size, so it tries several.
+// - `check_drawn` makes every kind of call, with large keys and values, wherever a table may be
+//   kept.
 
 import cuckoo { Limits, Table }
 import error
 import cuckoo/hashing { Hashed }
-import ./faults { Name, faults_of_drawn_calls, faults_so_far, name_for }
+import ./counting { Name, faults_of_drawn_calls, faults_so_far, name_for }
 
 // Overfills the table and then empties it, so that entries go all round the queue. If it has
 // sweeps, they're under way throughout, and each goes through the full table. It's then cleared and
@@ -42,7 +50,7 @@ fn use_up<V: Plain>(edit table: Table<Int, V>, value: V) {
   }
 }
 
-fn check<V: Plain>(limits: Limits, sweeps: Size, value: V) {
+fn check_every_page<V: Plain>(limits: Limits, sweeps: Size, value: V) {
   // The first round brings in the code and the stack. Its table is kept, so that the second can't
   // be given pages that have been used.
   var tables = List<Table<Int, V>>(), at_startup = 0, afterward = 0
@@ -114,10 +122,13 @@ fn main() {
   [case, count] = Env.args() else panic("name one case, and a number of sweeps")
   sweeps = count.to_int() else panic("the number of sweeps can't be read")
   match case.text() {
-    "small-values" => check(Limits { slots: 300_000, queue_capacity: 1000 }, sweeps, u64(1))
-    "large-slots" => check(Limits { slots: 150 }, sweeps, [u64(1); 1024])
-    "large-queue" => check(Limits { slots: 2, queue_capacity: 100 }, sweeps, [u64(1); 1024])
-    "least-limits" => check(Limits { slots: 2, queue_capacity: 1 }, sweeps, [u64(1); 4096])
+    "small-values" =>
+      check_every_page(Limits { slots: 300_000, queue_capacity: 1000 }, sweeps, u64(1))
+    "large-slots" => check_every_page(Limits { slots: 150 }, sweeps, [u64(1); 1024])
+    "large-queue" =>
+      check_every_page(Limits { slots: 2, queue_capacity: 100 }, sweeps, [u64(1); 1024])
+    "least-limits" =>
+      check_every_page(Limits { slots: 2, queue_capacity: 1 }, sweeps, [u64(1); 4096])
     "locals-4k" => check_locals<4096>(sweeps)
     "locals-8k" => check_locals<8192>(sweeps)
     "locals-20k" => check_locals<20_480>(sweeps)

@@ -6,7 +6,8 @@ import error
 import io
 import cuckoo/hashing { Hashed }
 import cuckoo/warm_up
-import ./faults { faults_of_drawn_calls, faults_so_far, make, name_for }
+import ../test/helpers/calls { make }
+import ./counting { faults_of_drawn_calls, faults_so_far, name_for }
 
 // Calls `body` with a table of 300 slots, after README.md's startup.
 fn after_startup<K: Hashed, V: Plain>(
