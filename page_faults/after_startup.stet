@@ -65,17 +65,25 @@ fn check_stack() {
   })
 }
 
+type Case = replacement | values_8 | values_4k | values_32k | keys_20k | both_32k | stack
+
+// Runs one case with a number of sweeps, or lists the cases if it has no arguments.
 fn main() {
-  [case, count] = Env.args() else panic("name one case, and a number of sweeps")
+  if Env.args().is_empty() {
+    for case in Case.all { Console.print(case.name) }
+    return
+  }
+
+  [name, count] = Env.args() else panic("name one case, and a number of sweeps")
+  case = Case.from_name(name.text()) else panic("there's no such case")
   sweeps = count.to_int() else panic("the number of sweeps can't be read")
-  match case.text() {
-    "replacement" => check_replacement(sweeps)
-    "values-8" => check_drawn(sweeps, id => u32(id), u64(1))
-    "values-4k" => check_drawn(sweeps, id => u32(id), [u64(1); 512])
-    "values-32k" => check_drawn(sweeps, id => u32(id), [u64(1); 4096])
-    "keys-20k" => check_drawn(sweeps, id => name_for<20_480>(id), u64(1))
-    "both-32k" => check_drawn(sweeps, id => name_for<32_768>(id), [u64(1); 4096])
-    "stack" => check_stack()
-    else => panic("there's no such case")
+  match case {
+    :replacement => check_replacement(sweeps)
+    :values_8 => check_drawn(sweeps, id => u32(id), u64(1))
+    :values_4k => check_drawn(sweeps, id => u32(id), [u64(1); 512])
+    :values_32k => check_drawn(sweeps, id => u32(id), [u64(1); 4096])
+    :keys_20k => check_drawn(sweeps, id => name_for<20_480>(id), u64(1))
+    :both_32k => check_drawn(sweeps, id => name_for<32_768>(id), [u64(1); 4096])
+    :stack => check_stack()
   }
 }

@@ -118,25 +118,45 @@ fn check_drawn<K: Hashed, V: Plain>(sweeps: Size, key_for: fn(Int) -> K, value: 
   }
 }
 
+type Case =
+  | small_values
+  | large_slots
+  | large_queue
+  | least_limits
+  | locals_4k
+  | locals_8k
+  | locals_20k
+  | drawn_small
+  | drawn_large_values
+  | drawn_optional_values
+  | drawn_large_keys
+  | drawn_large_both
+
+// Runs one case with a number of sweeps, or lists the cases if it has no arguments.
 fn main() {
-  [case, count] = Env.args() else panic("name one case, and a number of sweeps")
+  if Env.args().is_empty() {
+    for case in Case.all { Console.print(case.name) }
+    return
+  }
+
+  [name, count] = Env.args() else panic("name one case, and a number of sweeps")
+  case = Case.from_name(name.text()) else panic("there's no such case")
   sweeps = count.to_int() else panic("the number of sweeps can't be read")
-  match case.text() {
-    "small-values" =>
+  match case {
+    :small_values =>
       check_every_page(Limits { slots: 300_000, queue_capacity: 1000 }, sweeps, u64(1))
-    "large-slots" => check_every_page(Limits { slots: 150 }, sweeps, [u64(1); 1024])
-    "large-queue" =>
+    :large_slots => check_every_page(Limits { slots: 150 }, sweeps, [u64(1); 1024])
+    :large_queue =>
       check_every_page(Limits { slots: 2, queue_capacity: 100 }, sweeps, [u64(1); 1024])
-    "least-limits" =>
+    :least_limits =>
       check_every_page(Limits { slots: 2, queue_capacity: 1 }, sweeps, [u64(1); 4096])
-    "locals-4k" => check_locals<4096>(sweeps)
-    "locals-8k" => check_locals<8192>(sweeps)
-    "locals-20k" => check_locals<20_480>(sweeps)
-    "drawn-small" => check_drawn(sweeps, id => u32(id), u64(1))
-    "drawn-large-values" => check_drawn(sweeps, id => u32(id), [u64(1); 12_500])
-    "drawn-optional-values" => check_drawn<u32, [u64; 4096]?>(sweeps, id => u32(id), none)
-    "drawn-large-keys" => check_drawn(sweeps, id => name_for<100_000>(id), u64(1))
-    "drawn-large-both" => check_drawn(sweeps, id => name_for<8192>(id), [u64(1); 1024])
-    else => panic("there's no such case")
+    :locals_4k => check_locals<4096>(sweeps)
+    :locals_8k => check_locals<8192>(sweeps)
+    :locals_20k => check_locals<20_480>(sweeps)
+    :drawn_small => check_drawn(sweeps, id => u32(id), u64(1))
+    :drawn_large_values => check_drawn(sweeps, id => u32(id), [u64(1); 12_500])
+    :drawn_optional_values => check_drawn<u32, [u64; 4096]?>(sweeps, id => u32(id), none)
+    :drawn_large_keys => check_drawn(sweeps, id => name_for<100_000>(id), u64(1))
+    :drawn_large_both => check_drawn(sweeps, id => name_for<8192>(id), [u64(1); 1024])
   }
 }

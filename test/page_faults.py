@@ -1,5 +1,8 @@
 #!/usr/bin/env python3
-"""Checks that calls after startup cause no page faults, in an optimized build."""
+"""Checks that calls after startup cause no page faults, in an optimized build.
+
+It runs every case that the programs in page_faults/ list.
+"""
 
 import ctypes
 import os
@@ -7,19 +10,7 @@ import subprocess
 import sys
 import tempfile
 
-# The cases of each program in page_faults/.
-CASES = {
-    "table_memory": [
-        *["small-values", "large-slots", "large-queue", "least-limits"],
-        *["locals-4k", "locals-8k", "locals-20k"],
-        *["drawn-small", "drawn-large-values", "drawn-optional-values"],
-        *["drawn-large-keys", "drawn-large-both"],
-    ],
-    "after_startup": [
-        *["replacement", "stack"],
-        *["values-8", "values-4k", "values-32k", "keys-20k", "both-32k"],
-    ],
-}
+PROGRAMS = ["table_memory", "after_startup"]
 PR_SET_THP_DISABLE = 41
 
 if sys.platform != "linux":
@@ -29,10 +20,13 @@ if sys.platform != "linux":
 
 with tempfile.TemporaryDirectory() as folder:
     runs = []
-    for name, cases in CASES.items():
+    for name in PROGRAMS:
         program = os.path.join(folder, name)
         source = f"page_faults/{name}.stet"
         subprocess.run(["stet", "build", source, "-o", program], check=True)
+        cases = subprocess.check_output([program], text=True).split()
+        if not cases:
+            sys.exit(f"{source} lists no cases")
 
         # Each case has its own process, so that it can't be given pages that another has used.
         runs += [[program, case, sweeps] for case in cases for sweeps in ("0", "2")]
