@@ -30,7 +30,6 @@
 10. A call that names a sweep that wasn't asked for at startup fails, and changes nothing.
 
 ## Other rules
-- Parked entries count toward the queue's capacity.
 - Waiting entries are worked on in the order that they came, one chain at a time. If one behind the
   head is removed, the newest takes its place.
 - A chain that's still going after 12 × `slots` + 32 moves is cut short, and its entry is parked.
@@ -39,7 +38,4 @@
   other entry is waiting or `queue_capacity` + `slots` more chains have ended. The others wait for
   those tries.
 - A queued entry has no deadline for getting a slot, beyond those limits on a chain and a retry.
-- Removing a key that isn't there still makes moves.
-- A removed entry's bytes stay in the table's memory until its place is used again, even if the
-  table is emptied.
 - A sweep's order depends only on the seed, its own calls and the calls that change the table.

@@ -7,7 +7,8 @@ data Track { last_seen: Int, feet: Int }
 const expiry = 0  // This is the sweep's number.
 const max_age = 50
 
-// Takes the sweep as far as the budget allows, and returns the steps that it took.
+// Takes the sweep as far as the budget allows, and returns the steps that it took. The budget has
+// to be more than `limits.max_steps()`.
 fn expire(edit tracks: Table<u32, Track>, now: Int, budget: Int) -> Int {
   var steps = 0
 

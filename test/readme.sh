@@ -16,7 +16,8 @@ expect_output() {
 }
 
 # The first example says what it prints in the comments on those lines.
-example 'Use' | expect_output "$(example 'Use' | sed -n 's|.*Console\.print(.*  // ||p')"
+first='Use in a control loop'
+example "$first" | expect_output "$(example "$first" | sed -n 's|.*Console\.print(.*  // ||p')"
 
 example 'Startup without page faults' | expect_output "3 steps
 2 steps"
